@@ -1,5 +1,5 @@
 // Settles one quality pool: its rate, its growers' payouts, its reserve and any deficit.
-import ./amounts { Kg, Rate, Shillings, max_amount, percent_of }
+import ./amounts { Kg, Percent, Rate, Shillings, max_amount, percent_of }
 import ./rates { best_rate, bill, can_pay, earned, earnings, per_shilling }
 import ./season { Policy, Pool }
 
@@ -56,17 +56,66 @@ pub fn declare(pool: Pool, policy: Policy, take totals: Totals) -> Settlement {
   claim if succeeds { result.pool == pool and identical(result.totals, old totals) }
   claim if succeeds and pool.declared_rate is some(given) { result.rate == given }
 
-  rate = pool.declared_rate else max(
-    pool.advance_rate,
-    best_rate(totals.leaf.values(), totals.net() - retention(policy, totals.net())),
-  )
+  weights = totals.leaf.values()
+  net = totals.net()
+  rate =
+    pool.declared_rate else max(pool.advance_rate, best_rate(weights, net - retention(policy, net)))
   if rate < pool.advance_rate { fail PoolProblem.below_advance }
-  if rate > pool.advance_rate
-      and not can_pay(totals.leaf.values(), rate, totals.net() + pool.reserve) {
+  if rate > pool.advance_rate and not can_pay(weights, rate, net + pool.reserve) {
     fail PoolProblem.unfunded
   }
 
   settle(pool, totals, rate)
+}
+
+// Settles a pool again, on corrected totals. It starts from the declaration and not from the last
+// revision, so that a run of small losses can't draw more than one large loss would.
+pub fn revise(declared: Settlement, policy: Policy, totals: Totals) -> Settlement {
+  spec spare = max(declared.closing_reserve() - declared.pool.minimum_reserve, 0)
+  spec weights = totals.leaf.values()
+
+  claim fails == (bill(weights, revised_rate(declared, policy, totals).units) > max_amount)
+  claim if succeeds {
+    result.pool == declared.pool and identical(result.totals, totals)
+  }
+
+  claim if succeeds { result.rate == revised_rate(declared, policy, totals) }
+
+  // Only the guarantee draws more from the reserve than the policy allows.
+  claim if succeeds and result.rate > declared.pool.advance_rate {
+    is_within(declared.reserve_movement - result.reserve_movement, policy.draw_percent, spare)
+  }
+
+  // Growers lose no more than they must: one more cent on a cut rate would draw too much.
+  claim if succeeds and result.rate < declared.rate and weights.any(kg => kg > 0) {
+    not is_within(
+      declared.reserve_movement + bill(weights, result.rate.units + 1) - totals.net(),
+      policy.draw_percent,
+      spare,
+    )
+  }
+
+  // The reserve never pays for a rate above the declared one.
+  claim if succeeds and result.rate > declared.rate {
+    result.reserve_movement >= declared.reserve_movement
+  }
+
+  settle(declared.pool, totals, revised_rate(declared, policy, totals))
+}
+
+fn revised_rate(declared: Settlement, policy: Policy, totals: Totals) -> Rate {
+  weights = totals.leaf.values()
+  net = totals.net()
+  spare = max(declared.closing_reserve() - declared.pool.minimum_reserve, 0)
+  allowance = percent_of(spare, policy.draw_percent)
+
+  unaided = best_rate(weights, net - max(declared.reserve_movement, retention(policy, net)))
+  with_reserve = best_rate(weights, net - declared.reserve_movement + allowance)
+  max(declared.pool.advance_rate, max(unaided, min(with_reserve, declared.rate)))
+}
+
+spec fn is_within(amount: Int, percent: Percent, whole: Int) -> Bool {
+  amount * 10_000 <= whole * percent.units
 }
 
 fn retention(policy: Policy, net: Int) -> Int { percent_of(max(net, 0), policy.retain_percent) }

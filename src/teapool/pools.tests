@@ -49,3 +49,43 @@ test "a pool with no leaf keeps its income in the reserve" {
 test "a guarantee that's too large to count is refused" {
   expect declare(fine, usual, earning(0, ann: 100_000_000_000_000)) fails :too_large
 }
+
+// The declaration pays 54.00 and leaves 10,000 in the reserve, of which revisions may draw 4,000.
+fn revised(totals: Totals) -> Text {
+  revise(declare(fine, usual, earning(70_000)), usual, totals).outcome()
+}
+
+test "the reserve holds the declared rate as far as the policy allows" {
+  expect revised(earning(70_000)) == "rate 54.00, reserve 10000, deficit 0"
+  expect revised(earning(69_000)) == "rate 54.00, reserve 9000, deficit 0"
+  expect revised(earning(66_000)) == "rate 54.00, reserve 6000, deficit 0"
+  expect revised(earning(65_999)) == "rate 53.99, reserve 6009, deficit 0"
+  expect revised(earning(50_000)) == "rate 38.00, reserve 6000, deficit 0"
+}
+
+test "the guarantee takes the rest of the reserve, and then makes a deficit" {
+  expect revised(earning(32_000)) == "rate 25.00, reserve 1000, deficit 0"
+  expect revised(earning(30_000)) == "rate 25.00, reserve 0, deficit 1000"
+}
+
+test "a gain raises the rate, after retention" {
+  expect revised(earning(80_000)) == "rate 63.00, reserve 11000, deficit 0"
+}
+
+test "less leaf raises the rate, and more leaf draws on the reserve" {
+  expect revised(earning(70_000, ann: 500)) == "rate 60.00, reserve 10000, deficit 0"
+  expect revised(earning(70_000, ann: 650)) == "rate 54.00, reserve 7300, deficit 0"
+}
+
+test "a reserve that's below its minimum gives nothing" {
+  declared = declare(Pool { ..fine, minimum_reserve: 20_000 }, usual, earning(70_000))
+  expect revise(declared, usual, earning(69_000)).outcome()
+    == "rate 53.00, reserve 10000, deficit 0"
+}
+
+test "a gain leaves what a cautious declaration held back, and repays what a generous one drew" {
+  expect revise(declared_at(50), usual, earning(71_000)).outcome()
+    == "rate 51.00, reserve 14000, deficit 0"
+  expect revise(declared_at(64), usual, earning(71_000)).outcome()
+    == "rate 64.00, reserve 1000, deficit 0"
+}

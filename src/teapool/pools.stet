@@ -3,6 +3,8 @@ import ./amounts { Kg, Percent, Rate, Shillings, max_amount, percent_of }
 import ./rates { best_rate, bill, can_pay, earned, earnings, per_shilling }
 import ./season { Policy, Pool }
 
+part less_leaf
+
 // All that the records say about one pool.
 pub data Totals {
   income: Shillings,

@@ -5,7 +5,7 @@ import ./amounts { Kg, PerKg, Rate, max_amount }
 pub const per_shilling = 10_000
 
 // The most that a pool can have to spend: all of its income and all of its reserve.
-const max_budget = 2 * max_amount
+pub const max_budget = 2 * max_amount
 
 // What a weight earns at a rate, both in their units.
 pub spec fn earned(weight: Int, rate: Int) -> Int {

@@ -1,7 +1,18 @@
 // What the cooperative supplies about a season.
-import ./amounts { Percent, Rate, Shillings }
+import json { Json }
+import time
+import ./amounts { Kg, Percent, Rate, Shillings }
 
 pub type Id = Text where not it.is_blank(), "can't be blank"
+
+pub data Season is Json {
+  policy: Policy,
+  pools: List<Pool>,
+  batches: List<Batch>,
+  deliveries: List<Delivery>,
+  sales: List<Sale>,
+  costs: List<Cost>,
+}
 
 // A quality pool. All of its leaf earns one rate, and it has a reserve of its own.
 pub data Pool {
@@ -18,3 +29,25 @@ pub data Policy {
   // The part of a reserve above its minimum that revisions may spend, in all, to hold up the rate.
   draw_percent: Percent,
 }
+
+// A factory batch, which ties the leaf that went into it, and the tea that came out, to a pool.
+pub data Batch { id: Id, pool: Id, made_kg: MadeKg }
+pub type MadeKg = Kg where it > 0, "must be above 0"
+
+// Green leaf that a collection center weighed.
+pub data Delivery { id: Id, grower: Id, center: Id, date: time.Date, batch: Id, kg: Kg }
+
+// One lot of made tea. A blend's money goes to its batches' pools by weight.
+pub data Sale {
+  id: Id,
+  buyer: Id,
+  tea: Blend,
+  price: Shillings,  // of the whole lot
+  unpaid: Shillings = 0,
+} where unpaid <= price, "has more unpaid than its price"
+
+// The weight from each batch.
+pub type Blend = Map<Text, MadeKg> where it.size > 0, "must name a batch"
+
+// A cost with no pool is shared among them all, by the weight of their made tea.
+pub data Cost { id: Id, amount: Shillings, pool: Id? = none }

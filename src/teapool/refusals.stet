@@ -1,0 +1,23 @@
+// Why the library refuses a season, a revision or a payment run.
+import ./pools { PoolProblem }
+
+pub type Kind = pool | batch | delivery | sale | cost
+
+pub type Refusal =
+  | repeated(kind: Kind, id: Text)
+  | unknown(kind: Kind, id: Text)
+  | too_large(kind: Kind, id: Text)
+  | no_tea_to_bear(cost: Text)
+  | unsettled(pool: Text, problem: PoolProblem)
+
+Refusal is Shown {
+  fn text(self) -> Text {
+    match self {
+      :repeated(kind, id) => "{kind.name} \"{id}\" is given twice"
+      :unknown(kind, id) => "there's no {kind.name} \"{id}\""
+      :too_large(kind, id) => "{kind.name} \"{id}\" makes a total too large to count"
+      :no_tea_to_bear(cost) => "cost \"{cost}\" names no pool, and there's no batch to share it by"
+      :unsettled(pool, problem) => "pool \"{pool}\": {problem.message}"
+    }
+  }
+}

@@ -1,6 +1,12 @@
 // A season's records by id, checked so that each refers only to others that exist.
+import decimal
+import json { Json }
+import time
+import ./amounts { Kg, Shillings }
 import ./refusals { Kind, Refusal }
-import ./season { Batch, Cost, Delivery, Pool, Sale, Season }
+import ./season { Batch, Cost, Delivery, Id, Pool, Sale, Season }
+
+part changes
 
 pub type Records {
   pub readonly pools: Map<Text, Pool> = Map(),

@@ -1,13 +1,16 @@
 // Why the library refuses a season, a revision or a payment run.
 import ./pools { PoolProblem }
 
-pub type Kind = pool | batch | delivery | sale | cost
+pub type Kind = pool | batch | delivery | sale | cost | buyer
 
 pub type Refusal =
   | repeated(kind: Kind, id: Text)
   | unknown(kind: Kind, id: Text)
   | too_large(kind: Kind, id: Text)
   | no_tea_to_bear(cost: Text)
+  | not_bought(buyer: Text, sale: Text)
+  | overpaid(buyer: Text)
+  | nothing_weighed(center: Text)
   | unsettled(pool: Text, problem: PoolProblem)
 
 Refusal is Shown {
@@ -17,6 +20,9 @@ Refusal is Shown {
       :unknown(kind, id) => "there's no {kind.name} \"{id}\""
       :too_large(kind, id) => "{kind.name} \"{id}\" makes a total too large to count"
       :no_tea_to_bear(cost) => "cost \"{cost}\" names no pool, and there's no batch to share it by"
+      :not_bought(buyer, sale) => "buyer \"{buyer}\" has no sale \"{sale}\""
+      :overpaid(buyer) => "buyer \"{buyer}\" can't have paid more than the lots' price"
+      :nothing_weighed(center) => "center \"{center}\" has no deliveries in that period"
       :unsettled(pool, problem) => "pool \"{pool}\": {problem.message}"
     }
   }

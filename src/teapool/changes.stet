@@ -1,0 +1,124 @@
+// The ways in which a season's records can change after its payout is declared.
+part of records
+
+pub type Change =
+  | buyer_default(BuyerDefault)
+  | correct_center(CenterCorrection)
+  | correct_delivery(DeliveryCorrection)
+  | add_delivery(Delivery)  // one that the records missed
+  | add_sale(Sale)          // such as the resale of a defaulter's tea
+  | add_cost(Cost)
+
+pub Change is Json { tag = :member("type") }
+
+// This replaces what was known about the lots' payment, so a later one can record a recovery.
+pub data BuyerDefault {
+  buyer: Id,
+  paid: Shillings,      // in all, for these lots. It's spread over them by price.
+  sales: Lots? = none,  // If it's none, all of the buyer's lots.
+}
+
+pub type Lots = List<Id> where it.size > 0, "must name a sale"
+
+// Multiplies the weight of each delivery to a center, as when its scale was off.
+pub data CenterCorrection {
+  center: Id,
+  factor: Factor,
+  from: time.Date? = none,
+  through: time.Date? = none,
+}
+
+pub type Ratio = Decimal(4)
+pub type Factor = Ratio where it >= 0, "can't be negative"
+
+// What's left out stays as it is. A weight of 0 strikes the delivery out.
+pub data DeliveryCorrection { delivery: Id, kg: Kg? = none, grower: Id? = none, batch: Id? = none }
+
+// Returns the pools that the change reaches. A failure may leave it half made, so work on a copy.
+pub fn Records.apply(edit self, change: Change) -> List<Text> {
+  batches: List<Text> = match change {
+    :buyer_default(notice) => @record_default(notice)
+    :correct_center(correction) => @correct_center(correction)
+    :correct_delivery(correction) => @correct_delivery(correction)
+    :add_delivery(delivery) => {
+      @add_delivery(delivery)
+      [delivery.batch]
+    }
+    :add_sale(sale) => {
+      @add_sale(sale)
+      sale.tea.keys()
+    }
+    :add_cost(cost) => {
+      @add_cost(cost)
+      if cost.pool is some(pool) { return [pool] }
+      @batches.keys()
+    }
+  }
+
+  var reached = Set<Text>()
+  for batch in batches { reached.add(@pool_of(batch)) }
+  reached.keys().sorted()
+}
+
+// This and the two corrections below return the batches that they touch.
+fn Records.record_default(edit self, notice: BuyerDefault) -> List<Text> {
+  lots = @lots_in(notice)
+  if notice.paid > lots.sum(lot => i128(lot.price)) { fail Refusal.overpaid(notice.buyer) }
+
+  priced = lots.filter(lot => lot.price > 0)
+  if priced.is_empty() { return [] }
+
+  shares = decimal.split_by_weights(notice.paid, priced.map(lot => lot.price))
+    else panic("the prices are above 0")
+  for at, lot in priced {
+    @sales[lot.id] = Sale { ..lot, unpaid: lot.price - shares[at] }
+  }
+
+  priced.flat_map(lot => lot.tea.keys())
+}
+
+fn Records.lots_in(self, notice: BuyerDefault) -> List<Sale> {
+  bought = @sales.filter((_, sale) => sale.buyer == notice.buyer)
+  if bought.is_empty() { fail Refusal.unknown(:buyer, notice.buyer) }
+
+  named = notice.sales else return bought.values()
+  var lots = List<Sale>()
+  for id in Set.of(named) {
+    lots.push(bought.get(id) else fail Refusal.not_bought(notice.buyer, id))
+  }
+
+  lots
+}
+
+fn Records.correct_center(edit self, correction: CenterCorrection) -> List<Text> {
+  var batches = Set<Text>()
+  for id, edit delivery in @deliveries {
+    if not correction.covers(delivery) { continue }
+
+    scaled = delivery.kg.mul(correction.factor, :half_up) else fail Refusal.too_large(:delivery, id)
+    delivery.kg = Kg.of(scaled) else fail Refusal.too_large(:delivery, id)
+    batches.add(delivery.batch)
+  }
+
+  // A misspelled center or a wrong year would otherwise pass for a correction.
+  if batches.is_empty() { fail Refusal.nothing_weighed(correction.center) }
+  batches.keys()
+}
+
+fn CenterCorrection.covers(self, delivery: Delivery) -> Bool {
+  if @from is some(first) and delivery.date < first { return false }
+  if @through is some(last) and delivery.date > last { return false }
+  delivery.center == @center
+}
+
+fn Records.correct_delivery(edit self, correction: DeliveryCorrection) -> List<Text> {
+  if correction.batch is some(batch) { @check_batch(batch) }
+
+  edit delivery =
+    @deliveries.get(correction.delivery) else fail Refusal.unknown(:delivery, correction.delivery)
+  old_batch = delivery.batch
+  if correction.kg is some(kg) { delivery.kg = kg }
+  if correction.grower is some(grower) { delivery.grower = grower }
+  if correction.batch is some(batch) { delivery.batch = batch }
+  [old_batch, delivery.batch]
+}

@@ -1,5 +1,5 @@
 {
-  "policy": {"retain_percent": 10, "draw_percent": 50},
+  "policy": {"retain_percent": 10, "draw_percent": 50, "recover_percent": 25},
   "pools": [
     {"id": "fine", "advance_rate": 25, "reserve": 4000, "minimum_reserve": 2000},
     {"id": "standard", "advance_rate": 20, "reserve": 1000, "minimum_reserve": 1000}

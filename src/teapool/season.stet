@@ -28,6 +28,8 @@ pub data Policy {
   retain_percent: Percent,
   // The part of a reserve above its minimum that revisions may spend, in all, to hold up the rate.
   draw_percent: Percent,
+  // The part of a grower's later final share that may be held back for what they owe.
+  recover_percent: Percent = 100,
 }
 
 // A factory batch, which ties the leaf that went into it, and the tea that came out, to a pool.

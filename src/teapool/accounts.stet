@@ -1,0 +1,75 @@
+// Carries each grower's adjustments into their next payments.
+import ./amounts { Percent, Shillings, percent_of }
+import ./adjustments { Adjustment, total_for }
+import ./season { Id }
+
+// What a grower is about to be paid, before this season's adjustments.
+pub data Payment { grower: Id, advance: Shillings = 0, final_share: Shillings = 0 }
+
+pub data Payslip {
+  grower: Text,
+  advance: Shillings,
+  final_share: Shillings,
+  adjustment: Int,  // added to this payment, or held back from it if it's negative
+  paid: Int,
+  carried: Int,  // left for later payments
+}
+
+// A balance is positive if the cooperative owes the grower, and negative if the grower owes it.
+pub type Accounts { pub readonly balances: Map<Text, Int> }
+
+pub fn Accounts.new() -> Accounts { Accounts { balances: Map() } }
+
+pub fn Accounts.balance_of(self, grower: Str) -> Int { @balances.get(grower) else 0 }
+
+pub spec fn settled_for(payslips: [Payslip], grower: Str) -> Int {
+  payslips.sum(slip => if slip.grower == grower { slip.adjustment } else { 0 })
+}
+
+pub fn Accounts.post(edit self, entries: [Adjustment]) {
+  claim every grower: Text {
+    @balance_of(grower) == (old self).balance_of(grower) + total_for(entries, grower)
+  }
+
+  for entry in entries { @balances.get_or_insert(entry.grower, 0) += entry.amount }
+}
+
+pub fn Accounts.pay_all(edit self, payments: [Payment], recover_percent: Percent) -> List<Payslip> {
+  // What leaves a balance is on a payslip, and no advance is cut.
+  claim every grower: Text {
+    @balance_of(grower) + settled_for(result, grower) == (old self).balance_of(grower)
+  }
+
+  claim result.size == payments.size
+  claim every at, slip in result {
+    slip.grower == payments[at].grower
+      and slip.paid >= payments[at].advance
+      and slip.paid == payments[at].advance + payments[at].final_share + slip.adjustment
+  }
+
+  var payslips = List<Payslip>()
+  for payment in payments { payslips.push(@pay(payment, recover_percent)) }
+  payslips
+}
+
+fn Accounts.pay(edit self, payment: Payment, recover_percent: Percent) -> Payslip {
+  spec owed = (old self).balance_of(payment.grower)
+
+  // A credit is paid at once. No more is held back than the debt, or than the policy allows.
+  claim if owed >= 0 { result.adjustment == owed } else { owed <= result.adjustment <= 0 }
+  claim -result.adjustment * 10_000 <= payment.final_share * recover_percent.units
+
+  Payment { grower, advance, final_share } = payment
+  balance = @balance_of(grower)
+  adjustment = max(balance, -percent_of(final_share, recover_percent))
+  carried = balance - adjustment
+  @balances[grower] = carried
+  Payslip {
+    grower,
+    advance,
+    final_share,
+    adjustment,
+    paid: advance + final_share + adjustment,
+    carried,
+  }
+}

@@ -1,7 +1,7 @@
 // Why the library refuses a season, a revision or a payment run.
 import ./pools { PoolProblem }
 
-pub type Kind = pool | batch | delivery | sale | cost | buyer
+pub type Kind = pool | batch | delivery | sale | cost | buyer | event
 
 pub type Refusal =
   | repeated(kind: Kind, id: Text)

@@ -1,0 +1,186 @@
+// One season's book: its declaration, its revisions, and what they leave each grower owed or owing.
+import ./accounts { Accounts, Payment, Payslip, settled_for }
+import ./adjustments { Adjustment, payout, total_for }
+import ./amounts { max_amount }
+import ./pools { Settlement, Totals }
+import ./records { Change, Records }
+import ./refusals { Refusal }
+import ./season { Policy, Season }
+import ./tracing { totals_by_pool }
+
+pub type Book {
+  pub readonly policy: Policy,
+  pub readonly records: Records,
+  pub readonly declared: List<Settlement>,  // in the order that the pools were given
+  pub readonly current: List<Settlement>,   // the same pools, after all revisions so far
+  pub readonly accounts: Accounts = Accounts.new(),
+  pub readonly event_ids: Set<Text> = Set(),
+}
+  // The pools share out all that buyers paid and all that was spent.
+  claim @current.sum(each => each.totals.income)
+    == @records.sales.values().sum(sale => sale.price - sale.unpaid)
+  claim @current.sum(each => each.totals.costs) == @records.costs.values().sum(cost => cost.amount)
+
+pub data Revision {
+  traces: List<Trace>,        // one for each change
+  pools: List<PoolRevision>,  // one for each pool, affected or not
+}
+
+pub data Trace { change: Change, pools: List<Text> }
+
+pub type PoolRevision {
+  pub readonly before: Settlement,
+  pub readonly after: Settlement,
+  pub readonly adjustments: List<Adjustment>,
+}
+  // A pool whose totals stand keeps its rate and its reserve.
+  claim if @after.totals == @before.totals { identical(@after, @before) }
+  // Its adjustments come to just the change in each grower's payout.
+  claim every grower: Text {
+    total_for(@adjustments, grower) == payout(@after, grower) - payout(@before, grower)
+  }
+
+pub fn PoolRevision.is_affected(self) -> Bool { @after.totals != @before.totals }
+
+// Each grower's adjustment, added up over the pools.
+pub fn Revision.by_grower(self) -> Map<Text, Int> {
+  var amounts = Map<Text, Int>()
+  for pool in @pools {
+    for entry in pool.adjustments { amounts.get_or_insert(entry.grower, 0) += entry.amount }
+  }
+
+  amounts
+}
+
+pub fn Book.declare(given: Season) -> Book fails Refusal {
+  records = Records.new(given)
+  var declared = List<Settlement>()
+  for id, totals in totals_by_pool(records) {
+    settlement = pools.declare(records.pools[id], given.policy, totals) catch problem {
+      fail :unsettled(id, problem)
+    }
+
+    declared.push(settlement)
+  }
+
+  check_size(declared)
+  Book { policy: given.policy, records, declared, current: declared }
+}
+
+pub spec fn season_payout(settlements: [Settlement], grower: Str) -> Int {
+  settlements.sum(settlement => payout(settlement, grower))
+}
+
+// Makes the changes in order, settles the pools that they affect, and posts the adjustments to the
+// growers' accounts. `id` has to be new, so that a revision that's sent twice isn't made twice.
+pub fn Book.revise(edit self, id: Str, changes: [Change]) -> Revision fails Refusal {
+  claim if fails { identical(self, old self) }
+  claim if succeeds { not (old @event_ids).has(id) and @event_ids.has(id) }
+  claim if succeeds {
+    identical(result.pools.map(pool => pool.before), old @current)
+      and identical(result.pools.map(pool => pool.after), @current)
+  }
+
+  // A grower's balance moves by just what their payout does.
+  claim every grower: Text {
+    @accounts.balance_of(grower) - (old @accounts).balance_of(grower)
+      == season_payout(@current, grower) - season_payout(old @current, grower)
+  }
+
+  if @event_ids.has(id) { fail :repeated(:event, id) }
+
+  var corrected = copy @records, traces = List<Trace>()
+  for change in changes {
+    traces.push(Trace { change, pools: corrected.apply(change) })
+  }
+
+  revised = @reopen_all(totals_by_pool(corrected).values())
+  current = revised.map(pool => pool.after)
+  check_size(current)
+
+  // Nothing is refused from here on.
+  post_all(edit @accounts, revised)
+  (@records, @current) = (corrected, current)
+  @event_ids.add(id)
+  Revision { traces, pools: revised }
+}
+
+fn Book.reopen_all(self, all_totals: [Totals]) -> List<PoolRevision> fails Refusal {
+  require all_totals.size == @current.size
+  claim if succeeds { identical(result.map(pool => pool.before), @current) }
+  claim if succeeds {
+    result.map(pool => pool.after).sum(each => each.totals.income)
+        == all_totals.sum(totals => totals.income)
+      and result.map(pool => pool.after).sum(each => each.totals.costs)
+        == all_totals.sum(totals => totals.costs)
+  }
+
+  var revised = List<PoolRevision>()
+  for at, totals in all_totals {
+    revised.push(reopen(@declared[at], @current[at], @policy, totals))
+  }
+
+  revised
+}
+
+fn reopen(declared: Settlement, before: Settlement, policy: Policy, totals: Totals) -> PoolRevision
+    fails Refusal {
+  if totals == before.totals {
+    return PoolRevision { before, after: before, adjustments: [] }
+  }
+
+  after = pools.revise(declared, policy, totals) catch problem {
+    fail :unsettled(before.pool.id, problem)
+  }
+
+  PoolRevision { before, after, adjustments: adjustments.between(before, after) }
+}
+
+fn post_all(edit ledger: Accounts, revised: [PoolRevision]) {
+  claim every grower: Text {
+    ledger.balance_of(grower) - (old ledger).balance_of(grower) == gain(revised, grower)
+  }
+
+  for at, pool in revised {
+    invariant every grower: Text {
+      ledger.balance_of(grower) - (old ledger).balance_of(grower) == gain(revised[..at], grower)
+    }
+
+    ledger.post(pool.adjustments)
+  }
+}
+
+spec fn gain(revised: [PoolRevision], grower: Str) -> Int {
+  claim result
+    == season_payout(revised.map(pool => pool.after), grower)
+      - season_payout(revised.map(pool => pool.before), grower)
+
+  revised.sum(pool => payout(pool.after, grower) - payout(pool.before, grower))
+}
+
+// This keeps a grower's balance in range, however many pools they're in.
+fn check_size(settlements: [Settlement]) fails Refusal {
+  var payouts = 0
+  for settlement in settlements {
+    payouts += settlement.payouts
+    if payouts > max_amount { fail :too_large(:pool, settlement.pool.id) }
+  }
+}
+
+// Settles as much of each grower's balance as their payment allows, and carries the rest. As for a
+// revision, `id` has to be new.
+pub fn Book.pay(edit self, id: Str, payments: [Payment]) -> List<Payslip> fails Refusal {
+  claim fails == (old @event_ids).has(id) and @event_ids.has(id)
+  claim if fails { identical(self, old self) }
+  claim if succeeds {
+    every grower: Text {
+      @accounts.balance_of(grower) + settled_for(result, grower)
+        == (old @accounts).balance_of(grower)
+    }
+  }
+
+  if @event_ids.has(id) { fail :repeated(:event, id) }
+
+  @event_ids.add(id)
+  @accounts.pay_all(payments, @policy.recover_percent)
+}

@@ -1,0 +1,70 @@
+import ./records { BuyerDefault, DeliveryCorrection }
+import ./amounts { Kg, Shillings }
+import ./samples { sample_season }
+
+fn default_by(buyer: Text, paid: Shillings) -> Change {
+  :buyer_default(BuyerDefault { buyer, paid })
+}
+
+fn reweigh(delivery: Text, kg: Kg) -> Change {
+  :correct_delivery(DeliveryCorrection { delivery, kg })
+}
+
+fn Book.summary(self) -> Text {
+  @current.map(each => "{each.rate} with {each.closing_reserve()} in reserve").join(", ")
+}
+
+test "a default cuts only the pool whose tea was bought" {
+  var book = Book.declare(sample_season())
+  expect book.summary() == "54.00 with 10000 in reserve, 36.00 with 9000 in reserve"
+
+  revision = book.revise("R1", [default_by("Coast Traders", 10_000)])
+  expect book.summary() == "38.00 with 6000 in reserve, 36.00 with 9000 in reserve"
+  expect revision.traces[0].pools == ["fine"]
+  expect revision.by_grower() == Map.of_pairs([("achieng", -9600), ("baraka", -6400)])
+}
+
+test "small losses draw no more than one large loss" {
+  var book = Book.declare(sample_season())
+  for paid in reverse 10..30 {
+    _ = book.revise("R{paid}", [default_by("Coast Traders", paid * 1000)])
+  }
+
+  expect book.summary() == "38.00 with 6000 in reserve, 36.00 with 9000 in reserve"
+}
+
+test "when a defaulter pays after all, what was held back is returned" {
+  var book = Book.declare(sample_season())
+  _ = book.revise("R1", [default_by("Coast Traders", 10_000)])
+  expect book.pay("P1", [Payment { grower: "achieng", final_share: 4000 }])[0].paid == 3000
+
+  _ = book.revise("R2", [default_by("Coast Traders", 30_000)])
+  expect book.current == book.declared
+  expect book.accounts.balances == Map.of_pairs([("achieng", 1000), ("baraka", 0)])
+}
+
+test "weight that's struck out after a cut costs no more in all than it was declared at" {
+  var book = Book.declare(sample_season())
+  _ = book.revise("R1", [default_by("Coast Traders", 10_000)])
+  revision = book.revise("R2", [reweigh("D1", 0)])
+  expect revision.by_grower()["achieng"] == -600 * 38
+  expect book.accounts.balance_of("achieng") == -600 * 54
+}
+
+test "a refused revision changes nothing, and an accepted one can't be repeated" {
+  var book = Book.declare(sample_season())
+  expect book.revise("R1", [reweigh("D1", 0), reweigh("x", 0)]) fails :unknown(:delivery, "x")
+  expect book.revise("R1", [reweigh("D1", 100_000_000_000_000)]) fails :unsettled(
+    "fine",
+    :too_large,
+  )
+  expect book.revise("R1", [
+    reweigh("D1", 3_000_000_000_000),
+    reweigh("D4", 3_000_000_000_000),
+  ]) fails :too_large(:pool, "standard")
+  expect book == Book.declare(sample_season())
+
+  _ = book.revise("R1", [reweigh("D1", 0)])
+  expect book.revise("R1", []) fails :repeated(:event, "R1")
+  expect book.pay("R1", []) fails :repeated(:event, "R1")
+}

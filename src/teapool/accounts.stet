@@ -18,7 +18,7 @@ pub data Payslip {
 // A balance is positive if the cooperative owes the grower, and negative if the grower owes it.
 pub type Accounts { pub readonly balances: Map<Text, Int> }
 
-pub fn Accounts.new() -> Accounts { Accounts { balances: Map() } }
+internal fn Accounts.new() -> Accounts { Accounts { balances: Map() } }
 
 pub fn Accounts.balance_of(self, grower: Str) -> Int { @balances.get(grower) else 0 }
 
@@ -26,7 +26,7 @@ pub spec fn settled_for(payslips: [Payslip], grower: Str) -> Int {
   payslips.sum(slip => if slip.grower == grower { slip.adjustment } else { 0 })
 }
 
-pub fn Accounts.post(edit self, entries: [Adjustment]) {
+internal fn Accounts.post(edit self, entries: [Adjustment]) {
   claim every grower: Text {
     @balance_of(grower) == (old self).balance_of(grower) + total_for(entries, grower)
   }
@@ -34,7 +34,11 @@ pub fn Accounts.post(edit self, entries: [Adjustment]) {
   for entry in entries { @balances.get_or_insert(entry.grower, 0) += entry.amount }
 }
 
-pub fn Accounts.pay_all(edit self, payments: [Payment], recover_percent: Percent) -> List<Payslip> {
+internal fn Accounts.pay_all(
+  edit self,
+  payments: [Payment],
+  recover_percent: Percent,
+) -> List<Payslip> {
   // What leaves a balance is on a payslip, and no advance is cut.
   claim every grower: Text {
     @balance_of(grower) + settled_for(result, grower) == (old self).balance_of(grower)

@@ -35,7 +35,7 @@ pub type Factor = Ratio where it >= 0, "can't be negative"
 pub data DeliveryCorrection { delivery: Id, kg: Kg? = none, grower: Id? = none, batch: Id? = none }
 
 // Returns the pools that the change reaches. A failure may leave it half made, so work on a copy.
-pub fn Records.apply(edit self, change: Change) -> List<Text> {
+internal fn Records.apply(edit self, change: Change) -> List<Text> {
   batches: List<Text> = match change {
     :buyer_default(notice) => @record_default(notice)
     :correct_center(correction) => @correct_center(correction)

@@ -52,6 +52,13 @@ pub fn Settlement.payout_to(self, grower: Str) -> Int {
   Int(earnings(@kg_of(grower), @rate))
 }
 
+// The part of that payout which the monthly advances guarantee. The rest is the final share.
+pub fn Settlement.advance_to(self, grower: Str) -> Int {
+  claim result <= earned(@kg_of(grower).units, @rate.units)
+
+  Int(earnings(@kg_of(grower), @pool.advance_rate))
+}
+
 // The season's first settlement: at the rate that was declared, or else the best that the policy
 // allows.
 pub fn declare(pool: Pool, policy: Policy, take totals: Totals) -> Settlement {

@@ -16,7 +16,7 @@ pub type Records {
   pub readonly costs: Map<Text, Cost> = Map(),
 }
 
-pub fn Records.new(given: Season) -> Records {
+internal fn Records.new(given: Season) -> Records {
   var records = Records {}
   for pool in given.pools { insert(edit records.pools, :pool, pool.id, pool) }
   for batch in given.batches { records.add_batch(batch) }
@@ -26,7 +26,7 @@ pub fn Records.new(given: Season) -> Records {
   records
 }
 
-pub fn Records.pool_of(self, batch: Str) -> Str {
+internal fn Records.pool_of(self, batch: Str) -> Str {
   found = @batches.get(batch) else fail Refusal.unknown(:batch, batch)
   found.pool
 }

@@ -1,0 +1,62 @@
+// Revises a tea cooperative's declared season payout. Start with `Book.declare`, and then call the
+// book's `revise` when sales or leaf records change, and its `pay` for each later payment run.
+
+pub module
+
+import ./accounts
+import ./adjustments
+import ./amounts
+import ./books
+import ./pools
+import ./records
+import ./refusals
+import ./season
+
+pub type Book = books.Book
+
+// Units
+pub type Shillings = amounts.Shillings
+pub type Weight = amounts.Weight
+pub type Kg = amounts.Kg
+pub type PerKg = amounts.PerKg
+pub type Rate = amounts.Rate
+pub type Percentage = amounts.Percentage
+pub type Percent = amounts.Percent
+pub type Ratio = records.Ratio
+pub type Factor = records.Factor
+
+// What the cooperative supplies
+pub type Season = season.Season
+pub type Id = season.Id
+pub type Policy = season.Policy
+pub type Pool = season.Pool
+pub type Batch = season.Batch
+pub type MadeKg = season.MadeKg
+pub type Delivery = season.Delivery
+pub type Sale = season.Sale
+pub type Blend = season.Blend
+pub type Cost = season.Cost
+
+// What happens after the declaration
+pub type Change = records.Change
+pub type BuyerDefault = records.BuyerDefault
+pub type Lots = records.Lots
+pub type CenterCorrection = records.CenterCorrection
+pub type DeliveryCorrection = records.DeliveryCorrection
+pub type Payment = accounts.Payment
+
+// What comes back
+pub type Records = records.Records
+pub type Settlement = pools.Settlement
+pub type Totals = pools.Totals
+pub type Revision = books.Revision
+pub type Trace = books.Trace
+pub type PoolRevision = books.PoolRevision
+pub type Adjustment = adjustments.Adjustment
+pub type Accounts = accounts.Accounts
+pub type Payslip = accounts.Payslip
+
+// Why a call fails
+pub type Refusal = refusals.Refusal
+pub type Kind = refusals.Kind
+pub type PoolProblem = pools.PoolProblem

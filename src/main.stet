@@ -1,10 +1,11 @@
-// teapool SEASON [EVENTS]
+// teapool SEASON [EVENTS] [--json]
 //
 // It saves nothing: each run declares the season, and then replays its events in order.
 import cli
 import io
 import json { Json }
 import system
+import ./layout
 import ./report { Event, Report }
 import ./teapool/teapool { Season }
 
@@ -12,9 +13,10 @@ import ./teapool/teapool { Season }
 data Options {
   season: cli.File,   // the season's records, as JSON
   events: cli.File?,  // the revisions and payment runs since its declaration, as JSON
+  as_json: Bool,      // print JSON in place of tables
 }
 
-Options is cli.Cli { season as "SEASON", events as "EVENTS" }
+Options is cli.Cli { season as "SEASON", events as "EVENTS", as_json as "--json" }
 
 // The ways that a run can fail. Each one holds the message for the user.
 type Failure = refused(Text) | read_failed(Text) | write_failed(Text)
@@ -31,7 +33,7 @@ fn run(options: Options) {
   events = if options.events is some(file) { read_json<List<Event>>(file) } else { [] }
   answer = Report(season, events) catch e { fail Failure.refused("{e.place}: {e.why}") }
 
-  output = json.encode(answer) + "\n"
+  output = if options.as_json { json.encode(answer) + "\n" } else { layout.text(answer) }
   io.with_stdout(add => add(output)) catch e {
     fail Failure.write_failed("the output is incomplete: {e.text()}")
   }

@@ -3,6 +3,7 @@ import server/scenarios { CommandResult, run_command, start_command, write_file 
 
 const season_json: [u8] = embed "../examples/season.json"
 const events_json: [u8] = embed "../examples/events.json"
+const report_text: [u8] = embed "../examples/report.txt"
 
 fn with_tool(scene: fn()) {
   scenarios.run(main, autostart: false, () => {
@@ -12,10 +13,16 @@ fn with_tool(scene: fn()) {
   })
 }
 
+test "the example, as tables" with scenarios {
+  with_tool(() => {
+    expect run_command("season events") == CommandResult { stdout: report_text.utf8_lossy() }
+  })
+}
+
 test "the example, as JSON" with scenarios {
   with_tool(() => {
-    answer =
-      json.try_decode<Report>(run_command("season events").stdout) else panic("it's a report")
+    answer = json.try_decode<Report>(run_command("season events --json").stdout)
+      else panic("it's a report")
     expect answer.declared.map(row => row.rate) == [54, 36]
     expect answer.events[0] is :revision(first) and first.pools.map(pool => pool.after.rate) == [38]
     expect answer.carried == Map.of_pairs([("achieng", -2100), ("baraka", -4569)])

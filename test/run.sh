@@ -20,6 +20,9 @@ expect_text() {
 
 examples=$(dirname "$0")/../examples
 expect_exit 0 "$PROGRAM" "$examples/season.json" "$examples/events.json"
+diff "$examples/report.txt" out
+
+expect_exit 0 "$PROGRAM" "$examples/season.json" "$examples/events.json" --json
 expect_text out '"carried":{"achieng":-2100,"baraka":-4569}'
 
 expect_exit 2 "$PROGRAM" missing

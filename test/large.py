@@ -1,0 +1,59 @@
+#!/usr/bin/env python3
+"""Runs a large factory's season through the built program, and audits the report."""
+import json
+import os
+import random
+import subprocess
+
+GROWERS, DELIVERIES, BATCHES, CENTERS = 50_000, 1_000_000, 3000, 80
+POOLS = ["fine", "standard", "coarse"]
+rng = random.Random(1)
+
+season = {
+    "policy": {"retain_percent": 5, "draw_percent": 50, "recover_percent": 25},
+    "pools": [{"id": pool, "advance_rate": 25, "reserve": 2_000_000} for pool in POOLS],
+    "batches": [{"id": f"B{n}", "pool": POOLS[n % 3], "made_kg": 1600} for n in range(BATCHES)],
+    "deliveries": [
+        {"id": f"D{n}", "grower": f"G{n % GROWERS}", "center": f"C{n % CENTERS}",
+         "date": "2026-03-04", "batch": f"B{rng.randrange(BATCHES)}", "kg": rng.randrange(400) / 10}
+        for n in range(DELIVERIES)
+    ],
+    "sales": [
+        {"id": f"S{n}", "buyer": f"U{n % 10}", "price": rng.randrange(100_000),
+         "tea": {f"B{rng.randrange(BATCHES)}": 80 for _ in range(2)}}
+        for n in range(10 * BATCHES)
+    ],
+    "costs": [{"id": f"K{n}", "amount": 300_001} for n in range(1000)],
+}
+changes = [
+    [{"type": "buyer_default", "buyer": "U3", "paid": 1_000_000}],
+    [{"type": "correct_center", "center": "C7", "factor": 0.95}],
+    [{"type": "correct_delivery", "delivery": f"D{n}", "kg": 0} for n in range(20_000)],
+]
+payments = [{"grower": f"G{n}", "advance": 900, "final_share": 8000} for n in range(GROWERS)]
+events = [{"type": "revision", "id": f"R{n}", "changes": each} for n, each in enumerate(changes)]
+events.append({"type": "payments", "id": "P", "payments": payments})
+
+for name, value in [("season.json", season), ("events.json", events)]:
+    with open(name, "w") as file:
+        file.write(json.dumps(value))
+
+command = [os.environ["PROGRAM"], "season.json", "events.json", "--json"]
+report = json.loads(subprocess.check_output(command))
+*revisions, payment_run = report["events"]
+
+# Following the money from the growers' side has to reach the buyers' total.
+pools = {row["pool"]: row for row in report["declared"]}
+for revision in revisions:
+    pools.update({pool["after"]["pool"]: pool["after"] for pool in revision["pools"]})
+
+to_growers = (
+    sum(row["payout"] for row in report["payouts"])
+    + sum(slip["adjustment"] for slip in payment_run["payslips"])
+    + sum(report["carried"].values())
+)
+kept = sum(pool["reserve_movement"] - pool["deficit"] for pool in pools.values())
+spent = sum(cost["amount"] for cost in season["costs"])
+received = 1_000_000 + sum(sale["price"] for sale in season["sales"] if sale["buyer"] != "U3")
+assert to_growers + spent + kept == received, (to_growers, spent, kept, received)
+assert min(slip["paid"] for slip in payment_run["payslips"]) == 900 + 6000

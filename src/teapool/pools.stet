@@ -1,6 +1,6 @@
 // Settles one quality pool: its rate, its growers' payouts, its reserve and any deficit.
 import ./amounts { Kg, Percent, Rate, Shillings, max_amount, percent_of }
-import ./rates { best_rate, bill, can_pay, earned, earnings, per_shilling }
+import ./rates { best_rate, bill, bill_within, can_pay, earned, earnings, per_shilling }
 import ./season { Policy, Pool }
 
 part less_leaf
@@ -136,8 +136,7 @@ fn settle(pool: Pool, take totals: Totals, rate: Rate) -> Settlement {
     or bill(totals.leaf.values(), rate.units) <= totals.net() + pool.reserve
   claim fails == (bill((old totals).leaf.values(), rate.units) > max_amount)
 
-  payouts =
-    Shillings.of(totals.leaf.values().sum(kg => earnings(kg, rate))) else fail PoolProblem.too_large
+  payouts = bill_within(totals.leaf.values(), rate, max_amount) else fail PoolProblem.too_large
   left = totals.net() - payouts
   reserve_movement = max(left, -pool.reserve)
   Settlement { pool, totals, rate, payouts, reserve_movement, deficit: reserve_movement - left }

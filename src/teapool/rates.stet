@@ -23,11 +23,30 @@ pub fn earnings(kg: Kg, rate: Rate) -> i128 {
   (i128(kg.units) * rate.units + per_shilling - 1) / per_shilling
 }
 
+// All of the growers' payouts at this rate, or none if they come to more than the limit.
+pub fn bill_within(weights: [Kg], rate: Rate, limit: Int) -> Int? {
+  claim if result is some(total) {
+    total == bill(weights, rate.units) and 0 <= total <= limit
+  } else {
+    bill(weights, rate.units) > limit
+  }
+
+  var total: i128 = 0
+  for at, kg in weights {
+    invariant total == bill(weights[..at], rate.units)
+
+    if total > limit { break }  // Going on could overflow.
+    total += earnings(kg, rate)
+  }
+
+  if total > limit { none } else { Int(total) }
+}
+
 // Whether a budget covers every grower's payout at this rate, however high the rate is.
 pub fn can_pay(weights: [Kg], rate: Rate, budget: Int) -> Bool {
   claim result == (bill(weights, rate.units) <= budget)
 
-  weights.sum(kg => earnings(kg, rate)) <= budget
+  bill_within(weights, rate, budget) is not none
 }
 
 // The highest rate that a budget covers. It's 0 if there's no money or no leaf.

@@ -20,3 +20,8 @@ test "the largest budget can go to the least leaf, or the most" {
   expect best_rate([0.01], max_budget) == 20_000_000_000_000_000
   expect best_rate([100_000_000_000_000], max_budget) == 2
 }
+
+test "the highest rate on the heaviest weights is just unpayable" {
+  heaviest: Kg = 100_000_000_000_000
+  expect not can_pay(List.filled(2000, heaviest), PerKg.units(Int.max_value()), max_budget)
+}

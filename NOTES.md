@@ -22,3 +22,24 @@
 6. My adjustment is exactly the change in my payout. It reaches my next payments once, with no
    shilling lost, and never cuts into an advance.
 7. A revision or a payment run that's refused changes nothing.
+
+## Other rules that a user would notice
+- Advances are taken to have been paid in full, at the pool's one rate, on the recorded weight. So
+  removed weight gives back its advance too, and added weight gets one.
+- A `declared_rate` is refused if it's below the advance, or if it's above it and the pool's income
+  and whole reserve can't pay it.
+- A later default on the same lots replaces the earlier one, which is how to record a recovery. A
+  resale is a new sale. Tea sold isn't checked against tea made.
+- A center's correction multiplies the weights as they then stand, includes both of its dates, and
+  rounds each delivery to the nearest 10 grams. One that matches no delivery is refused.
+- Removing weight doesn't change a pool's income, so that money goes back into the pool, and usually
+  raises the rate on all remaining leaf, the corrected grower's included.
+- A grower's changes within one pool and one revision are netted. Leaf that moves to another grower
+  or pool counts as added there, which can lower that pool's rate for everyone in it.
+- A pool with no leaf keeps its income in its reserve. A revision shows its rate as the advance.
+- Undoing a change restores every payout. With a `declared_rate` and very little leaf, the rate may
+  come back some cents higher, where that pays everyone the same shillings.
+- When a sum is split, odd shillings go to the largest remainders, and on a tie to the earlier part.
+- Ids are compared exactly, and there's no list of growers, so a new spelling is a new grower.
+- An amount or a weight above 100 trillion is refused, and so is a total above that of a pool's
+  income, costs or made tea, of a grower's leaf in a pool, or of the season's payouts.

@@ -171,6 +171,10 @@ fn check_size(settlements: [Settlement]) fails Refusal {
 // revision, `id` has to be new.
 pub fn Book.pay(edit self, id: Str, payments: [Payment]) -> List<Payslip> fails Refusal {
   claim fails == (old @event_ids).has(id) and @event_ids.has(id)
+  claim if succeeds {
+    result.size == payments.size and every at, slip in result { slip.paid >= payments[at].advance }
+  }
+
   claim if fails { identical(self, old self) }
   claim if succeeds {
     every grower: Text {

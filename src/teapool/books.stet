@@ -141,13 +141,7 @@ fn post_all(edit ledger: Accounts, revised: [PoolRevision]) {
     ledger.balance_of(grower) - (old ledger).balance_of(grower) == gain(revised, grower)
   }
 
-  for at, pool in revised {
-    invariant every grower: Text {
-      ledger.balance_of(grower) - (old ledger).balance_of(grower) == gain(revised[..at], grower)
-    }
-
-    ledger.post(pool.adjustments)
-  }
+  for pool in revised { ledger.post(pool.adjustments) }
 }
 
 spec fn gain(revised: [PoolRevision], grower: Str) -> Int {

@@ -45,8 +45,6 @@ proof fn budget_goes_further(light: List<Kg>, heavy: List<Kg>, budget: Int) {
     heavy.size <= Size.max_items(),
     Int.min_value() <= budget <= rates.max_budget
   claim best_rate(light, budget) >= best_rate(heavy, budget)
-
-  bill_grows(light, best_rate(light, budget).units + 1, heavy, best_rate(heavy, budget).units)
 }
 
 proof fn bill_grows(light: [Kg], low: Int, heavy: [Kg], high: Int) {

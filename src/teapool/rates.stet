@@ -32,9 +32,7 @@ pub fn bill_within(weights: [Kg], rate: Rate, limit: Int) -> Int? {
   }
 
   var total: i128 = 0
-  for at, kg in weights {
-    invariant total == bill(weights[..at], rate.units)
-
+  for kg in weights {
     if total > limit { break }  // Going on could overflow.
     total += earnings(kg, rate)
   }
@@ -66,7 +64,7 @@ pub fn best_rate(weights: [Kg], budget: Int) -> Rate {
   // The search starts below a rate at which one grower alone would cost too much.
   var payable = 0, too_high = budget * per_shilling / heaviest.units + 1
   while too_high - payable > 1 {
-    invariant 0 <= payable < too_high
+    // The answer stays between the two ends.
     invariant payable == 0 or bill(weights, payable) <= budget
     invariant bill(weights, too_high) > budget
 

@@ -102,7 +102,7 @@ fn adjustment_cells(pool: Str, row: AdjustmentRow) -> List<Text> {
 }
 
 fn amounts(title: Str, by_grower: Map<Text, Int>) -> Text {
-  if by_grower.is_empty() { return "Nothing is owed either way.\n" }
+  if by_grower.is_empty() { return "No adjustments.\n" }
   columns(["Grower"], [title], by_grower.map((grower, amount) => cells([grower], [amount])))
 }
 

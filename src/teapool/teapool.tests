@@ -1,5 +1,6 @@
 // Runs generated seasons and revisions through the library, beside a plain model of its rules.
 import time
+import ./model { Model, pay_for }
 
 type Grower = ann | ben | cal
 type Buyer = coast | nile
@@ -64,10 +65,10 @@ fn Terms.pool(self, id: Text) -> Pool {
 }
 
 // Every center and buyer has a record, so that any step can be taken.
-fn World.declare(self) -> Book {
+fn World.season(self) -> Season {
   leaf = @leaf + Center.all.map(center => Leaf { grower: :ann, center, run: :early, weight: 1050 })
   lots = @lots + Buyer.all.map(buyer => Lot { buyer, first: :late, second: :coarse, price: 9001 })
-  var given = Season {
+  by_policy = Season {
     policy: Policy { retain_percent: Percentage(@retain), draw_percent: Percentage(@draw) },
     pools: [@fine.pool("fine"), @standard.pool("standard")],
     batches: Run.all.map(run => Batch { id: run.name, pool: run.pool, made_kg: Weight(run.made) }),
@@ -76,18 +77,19 @@ fn World.declare(self) -> Book {
     costs: [Cost { id: "overhead", amount: @overhead }],
   }
 
-  by_policy = Book.declare(given)
   share = @fine_share else return by_policy
 
+  var given = copy by_policy
   given.pools[0].declared_rate = PerKg.units(@fine.advance + share)
-  Book.declare(given) catch :unsettled("fine", :unfunded) { by_policy }
+  _ = Book.declare(given) catch :unsettled("fine", :unfunded) { return by_policy }
+  given
 }
 
-fn Step.change(self, records: Records, id: Text) -> Change {
-  deliveries = records.deliveries.values()
+fn Step.change(self, given: Season, id: Text) -> Change {
+  deliveries = given.deliveries
   match self {
     :unpaid(buyer, paid) => {
-      owed = records.sales.values().filter(sale => sale.buyer == buyer.name).sum(sale => sale.price)
+      owed = given.sales.filter(sale => sale.buyer == buyer.name).sum(sale => sale.price)
       :buyer_default(BuyerDefault { buyer: buyer.name, paid: owed * paid / 100 })
     }
     :shrink(center, kept) =>
@@ -111,70 +113,45 @@ fn Step.change(self, records: Records, id: Text) -> Change {
   }
 }
 
-// The model's view of a pool. Weights are in hundredths, by grower, and rates are in cents.
-data Model { net: Int, weights: List<Int> }
+// A book and a model that are given the same events.
+type Trial { book: Book, plain: Model }
 
-// Lots are split in thirds and shared costs in seventeenths, so rounding never meets a tie.
-fn nearest(amount: Int, part: Int, whole: Int) -> Int { (2 * amount * part + whole) / (2 * whole) }
-
-fn Model.new(records: Records, pool: Str) -> Model {
-  runs = Run.all.filter(run => run.pool == pool)
-  var net = 0
-  for _, sale in records.sales {
-    ours = runs.sum(run => sale.tea.get(run.name)?.units else 0)
-    net += nearest(sale.price - sale.unpaid, ours, sale.tea.values().sum(kg => kg.units))
-  }
-
-  for _, cost in records.costs {
-    if cost.pool is none { net -= nearest(cost.amount, runs.sum(run => run.made), 17) }
-    if cost.pool == pool { net -= cost.amount }
-  }
-
-  leaf = records.deliveries.values().filter(each => runs.any(run => run.name == each.batch))
-  weights = Grower.all.map(
-    grower => leaf.filter(each => each.grower == grower.name).sum(each => each.kg.units)
-  )
-  Model { net, weights }
+fn Trial.new(world: World) -> Trial {
+  given = world.season()
+  Trial { book: Book.declare(given), plain: Model(given) }
 }
 
-fn pay(weight: Int, rate: Int) -> Int { (weight * rate).ceil_div(10_000) }
-fn Model.left_at(self, rate: Int) -> Int { @net - @weights.sum(weight => pay(weight, rate)) }
+fn Trial.next_id(self) -> Text { "E{@book.event_ids.size}" }
 
-// Comes down a cent at a time from the rate that ignores rounding.
-fn Model.rate_leaving(self, kept: Int) -> Int {
-  if @weights.sum() == 0 or @net < kept { return 0 }
-
-  var rate = (@net - kept) * 10_000 / @weights.sum()
-  while @left_at(rate) < kept { rate -= 1 }
-  rate
+fn Trial.revise(edit self, steps: [Step]) -> Revision {
+  id = @next_id()
+  changes = List.filled_by(steps.size, at => steps[at].change(@plain.now, "{id}.{at}"))
+  expect @plain.revise(changes)
+  @book.revise(id, changes)
 }
 
-fn expect_pool(world: World, terms: Terms, first: Model, now: Model, found: Settlement) {
-  declared = found.pool.declared_rate?.units
-    else max(terms.advance, first.rate_leaving(max(first.net, 0) * world.retain / 100))
-  put_by = max(first.left_at(declared), -terms.reserve)
-  allowance = max(terms.reserve + put_by - terms.minimum, 0) * world.draw / 100
-
-  var rate = now.rate_leaving(max(put_by, max(now.net, 0) * world.retain / 100))
-  if rate < declared { rate = min(declared, now.rate_leaving(put_by - allowance)) }
-  rate = max(rate, terms.advance)
-
-  expect Grower.all.map(grower => found.payout_to(grower.name))
-    == now.weights.map(weight => pay(weight, rate))
-  expect found.closing_reserve() == max(terms.reserve + now.left_at(rate), 0)
-  expect found.deficit == max(-terms.reserve - now.left_at(rate), 0)
+fn Trial.expect_agreement(self) {
+  expect @book.records.deliveries.values() == @plain.now.deliveries
+  expect @book.records.sales.values() == @plain.now.sales
+  expect @book.records.costs.values() == @plain.now.costs
+  for at, pool in @plain.now.pools {
+    (found, expected) = (@book.current[at], @plain.outcome(pool))
+    expect found.totals.income == expected.tally.income
+    expect found.totals.costs == expected.tally.costs
+    expect Grower.all.map(grower => found.payout_to(grower.name))
+      == Grower.all.map(grower => expected.payout_to(grower.name))
+    expect (found.closing_reserve(), found.deficit) == (expected.reserve, expected.deficit)
+  }
 }
 
 test "every revision agrees with the model" (world: World, steps: List<Step>) {
-  var book = world.declare()
-  first = book.records
-  for at, step in steps {
-    revision = book.revise("R{at}", [step.change(book.records, "N{at}")])
-    for place, terms in [world.fine, world.standard] {
-      pool = revision.pools[place]
-      id = pool.after.pool.id
-      expect_pool(world, terms, Model(first, id), Model(book.records, id), book.current[place])
-      expect revision.traces[0].pools.has(id) or pool.after == pool.before
+  var trial = Trial(world)
+  trial.expect_agreement()
+  for step in steps {
+    revision = trial.revise([step])
+    trial.expect_agreement()
+    for pool in revision.pools {
+      expect revision.traces[0].pools.has(pool.after.pool.id) or pool.after == pool.before
     }
   }
 }
@@ -186,17 +163,15 @@ test "whatever came before, nobody loses more than their removed weight earned" 
   delivery: u8?,
   kept: WholePercent,
 ) {
-  var book = world.declare()
-  for at, step in steps {
-    _ = book.revise("R{at}", [step.change(book.records, "N{at}")])
-  }
+  var trial = Trial(world)
+  for step in steps { _ = trial.revise([step]) }
 
   removal: Step = if delivery is some(at) { :lighten(at, kept) } else { :shrink(center, kept) }
-  revision = book.revise("last", [removal.change(book.records, "unused")])
+  revision = trial.revise([removal])
   for grower in Grower.all {
     it_earned = revision.pools.sum(
       pool => pool.before.payout_to(grower.name)
-        - pay(pool.after.kg_of(grower.name).units, pool.before.rate.units)
+        - pay_for(pool.after.kg_of(grower.name).units, pool.before.rate.units)
     )
     expect (revision.by_grower().get(grower.name) else 0) >= -it_earned
   }
@@ -208,8 +183,8 @@ test "undoing a default and a correction leaves nobody owed or owing" (
   paid: WholePercent,
   kept: WholePercent,
 ) {
-  var book = world.declare()
-  first = book.records
+  first = world.season()
+  var book = Book.declare(first)
   _ = book.revise(
     "made",
     [Step.unpaid(buyer, paid), Step.lighten(0, kept)].map(step => step.change(first, "unused")),

@@ -1,0 +1,174 @@
+// A slow, plain model of the rules in README.md and NOTES.md. It keeps its own lists of the records
+// and makes each change itself, so it shares nothing with the library but the types of the input.
+import ./amounts { Weight }
+import ./records { BuyerDefault, CenterCorrection, Change, DeliveryCorrection }
+import ./season { Pool, Season }
+
+pub data Model { first: Season, now: Season }
+
+pub fn Model.new(given: Season) -> Model { Model { first: given, now: given } }
+
+// Returns false, and changes nothing, if the revision should be refused.
+pub fn Model.revise(edit self, changes: [Change]) -> Bool {
+  var corrected = copy @now
+  for change in changes {
+    if not make(edit corrected, change) { return false }
+  }
+
+  @now = corrected
+  true
+}
+
+// New records are taken to have new ids, and to name batches and pools that exist.
+fn make(edit given: Season, change: Change) -> Bool {
+  match change {
+    :buyer_default(notice) => return record_default(edit given, notice)
+    :correct_center(correction) => return correct_center(edit given, correction)
+    :correct_delivery(correction) => return correct_delivery(edit given, correction)
+    :add_delivery(delivery) => given.deliveries.push(delivery)
+    :add_sale(sale) => given.sales.push(sale)
+    :add_cost(cost) => given.costs.push(cost)
+  }
+
+  true
+}
+
+fn record_default(edit given: Season, notice: BuyerDefault) -> Bool {
+  bought: List<Text> = given.sales.filter(sale => sale.buyer == notice.buyer).map(sale => sale.id)
+  named: List<Text> = if notice.sales is some(ids) { ids.map(id => id) } else { bought }
+  var places = List<Int>()
+  for id in named {
+    if not bought.has(id) { return false }
+    places.push_unique(given.sales.find_where(sale => sale.id == id) else panic("it was bought"))
+  }
+
+  prices: List<Int> = places.map(at => given.sales[at].price)
+  if places.is_empty() or notice.paid > prices.sum() { return false }
+
+  for n, paid in share_out(notice.paid, prices) { given.sales[places[n]].unpaid = prices[n] - paid }
+  true
+}
+
+fn correct_center(edit given: Season, correction: CenterCorrection) -> Bool {
+  var is_found = false
+  for edit each in given.deliveries {
+    (from, through) = (correction.from else each.date, correction.through else each.date)
+    if each.center == correction.center and from <= each.date and each.date <= through {
+      each.kg = Weight.units((each.kg.units * correction.factor.units + 5000) / 10_000)
+      is_found = true
+    }
+  }
+
+  is_found
+}
+
+fn correct_delivery(edit given: Season, correction: DeliveryCorrection) -> Bool {
+  edit found =
+    given.deliveries.first_where(each => each.id == correction.delivery) else return false
+  found.kg = correction.kg else found.kg
+  found.grower = correction.grower else found.grower
+  found.batch = correction.batch else found.batch
+  true
+}
+
+// Each odd shilling goes to the part that's then furthest below its exact share.
+fn share_out(amount: Int, weights: [Int]) -> List<Int> {
+  if amount == 0 { return weights.map(_ => 0) }
+
+  whole = weights.sum()
+  var shares = weights.map(weight => amount * weight / whole)
+  while shares.sum() < amount {
+    short = List.filled_by(weights.size, at => amount * weights[at] - shares[at] * whole)
+    shares[short.find_where(each => each == short.max()) else panic("there's a part")] += 1
+  }
+
+  shares
+}
+
+// What one pool gets of an amount that's split among pools and their weights.
+fn share_for(pool: Str, amount: Int, parts: [(Text, Int)]) -> Int {
+  var total = 0
+  for at, share in share_out(amount, parts.map(each => each.1)) {
+    if parts[at].0 == pool { total += share }
+  }
+
+  total
+}
+
+fn pool_of(given: Season, batch: Str) -> Text {
+  found = given.batches.first_where(each => each.id == batch) else panic("the batch exists")
+  found.pool
+}
+
+// One pool's records, added up. Weights are in hundredths, by grower, and rates are in cents.
+pub data Tally { income: Int = 0, costs: Int = 0, weights: Map<Text, Int> = Map() }
+
+fn Tally.new(given: Season, pool: Str) -> Tally {
+  var tally = Tally {}
+  for sale in given.sales {
+    blend = sale.tea.map((batch, kg) => (pool_of(given, batch), kg.units))
+    tally.income += share_for(pool, sale.price - sale.unpaid, blend)
+  }
+
+  var made = Map<Text, Int>()
+  for batch in given.batches { made.get_or_insert(batch.pool, 0) += batch.made_kg.units }
+  for cost in given.costs {
+    if cost.pool == pool { tally.costs += cost.amount }
+    if cost.pool is none {
+      tally.costs += share_for(pool, cost.amount, made.map((id, weight) => (id, weight)))
+    }
+  }
+
+  for each in given.deliveries {
+    if pool_of(given, each.batch) == pool {
+      tally.weights.get_or_insert(each.grower, 0) += each.kg.units
+    }
+  }
+
+  tally
+}
+
+pub fn pay_for(weight: Int, rate: Int) -> Int { (weight * rate).ceil_div(10_000) }
+
+fn Tally.left_at(self, rate: Int) -> Int {
+  @income - @costs - @weights.values().sum(weight => pay_for(weight, rate))
+}
+
+// Comes down a cent at a time from the rate that ignores rounding.
+fn Tally.rate_leaving(self, kept: Int) -> Int {
+  leaf = @weights.values().sum()
+  if leaf == 0 or @left_at(0) < kept { return 0 }
+
+  var rate = (@left_at(0) - kept) * 10_000 / leaf
+  while @left_at(rate) < kept { rate -= 1 }
+  rate
+}
+
+pub data Outcome { tally: Tally, rate: Int, reserve: Int, deficit: Int }
+
+pub fn Outcome.payout_to(self, grower: Str) -> Int {
+  pay_for(@tally.weights.get(grower) else 0, @rate)
+}
+
+fn Model.retained(self, tally: Tally) -> Int {
+  max(tally.left_at(0), 0) * @first.policy.retain_percent.units / 10_000
+}
+
+fn Model.declared_rate(self, pool: Pool, first: Tally) -> Int {
+  pool.declared_rate?.units else max(pool.advance_rate.units, first.rate_leaving(@retained(first)))
+}
+
+pub fn Model.outcome(self, pool: Pool) -> Outcome {
+  (first, now) = (Tally(@first, pool.id), Tally(@now, pool.id))
+  declared = @declared_rate(pool, first)
+  put_by = max(first.left_at(declared), -pool.reserve)
+  spare = max(pool.reserve + put_by - pool.minimum_reserve, 0)
+  allowance = spare * @first.policy.draw_percent.units / 10_000
+
+  var rate = now.rate_leaving(max(put_by, @retained(now)))
+  if rate < declared { rate = min(declared, now.rate_leaving(put_by - allowance)) }
+  rate = max(rate, pool.advance_rate.units)
+
+  left = pool.reserve + now.left_at(rate)
+  Outcome { tally: now, rate, reserve: max(left, 0), deficit: max(-left, 0) }
+}

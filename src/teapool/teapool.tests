@@ -12,12 +12,22 @@ table Run | pool: Str  | made: Int {
   coarse  | "standard" | 10
 }
 
+// Neither the day nor the month alone puts these in order.
+table Day  | year: Int | month: Int | day: Int {
+  eve      | 2025      | 12         | 31
+  new_year | 2026      | 1          | 1
+  morrow   | 2026      | 1          | 2
+  later    | 2026      | 2          | 1
+}
+
 type Money = Int where 0 <= it <= 200_000
 type Hundredths = Int where 0 <= it <= 50_000
 type WholePercent = Int where 0 <= it <= 100
 type Cents = Int where 0 <= it <= 3000
+type TenThousandths = Int where 0 <= it <= 10_000
+type Few<T> = List<T> where it.size <= 4
 
-data Leaf { grower: Grower, center: Center, run: Run, weight: Hundredths }
+data Leaf { grower: Grower, center: Center, day: Day, run: Run, weight: Hundredths }
 data Lot { buyer: Buyer, first: Run, second: Run, price: Money }
 data Terms { advance: Cents, reserve: Money, minimum: Money }
 
@@ -34,20 +44,37 @@ data World {
 
 type Step =
   | unpaid(Buyer, paid: WholePercent)
-  | shrink(Center, kept: WholePercent)
+  | unpaid_lots(Buyer, paid: WholePercent, first: u8, others: Few<u8>)
+  | paid_for_lot(Buyer, paid: Money, sale: u8)  // which may be too much, or another buyer's
+  | shrink(Center, Period, lost: TenThousandths)
+  | swell(Center, Period, gained: TenThousandths)
   | lighten(delivery: u8, kept: WholePercent)
-  | move(delivery: u8, Leaf)
+  | move(delivery: u8, weight: Hundredths?, Grower?, Run?)
   | deliver(Leaf)
   | sell(Lot)
   | spend(Money, Run?)
 
+data Period { from: Day? = none, through: Day? = none }
+
+fn Day.date(self) -> time.Date {
+  time.Date.of(@year, @month, @day) else panic("that's a date")
+}
+
+fn Period.scaled(self, center: Center, factor: Int) -> Change {
+  :correct_center(CenterCorrection {
+    center: center.name,
+    factor: Ratio.units(factor),
+    from: @from.map(day => day.date()),
+    through: @through.map(day => day.date()),
+  })
+}
+
 fn Leaf.delivery(self, id: Text) -> Delivery {
-  date = time.Date.of(2026, 3, 4) else panic("that's a date")
   Delivery {
     id,
     grower: @grower.name,
     center: @center.name,
-    date,
+    date: @day.date(),
     batch: @run.name,
     kg: Weight.units(@weight),
   }
@@ -64,9 +91,16 @@ fn Terms.pool(self, id: Text) -> Pool {
   Pool { id, advance_rate: PerKg.units(@advance), reserve: @reserve, minimum_reserve: @minimum }
 }
 
-// Every center and buyer has a record, so that any step can be taken.
+// Every center and buyer has a record, so that most steps can be taken.
 fn World.season(self) -> Season {
-  leaf = @leaf + Center.all.map(center => Leaf { grower: :ann, center, run: :early, weight: 1050 })
+  leaf = @leaf + Center.all.map(center => Leaf {
+    grower: :ann,
+    center,
+    day: :new_year,
+    run: :early,
+    weight: 1050,
+  })
+
   lots = @lots + Buyer.all.map(buyer => Lot { buyer, first: :late, second: :coarse, price: 9001 })
   by_policy = Season {
     policy: Policy { retain_percent: Percentage(@retain), draw_percent: Percentage(@draw) },
@@ -92,8 +126,19 @@ fn Step.change(self, given: Season, id: Text) -> Change {
       owed = given.sales.filter(sale => sale.buyer == buyer.name).sum(sale => sale.price)
       :buyer_default(BuyerDefault { buyer: buyer.name, paid: owed * paid / 100 })
     }
-    :shrink(center, kept) =>
-      :correct_center(CenterCorrection { center: center.name, factor: Ratio.units(kept * 100) })
+    :unpaid_lots(buyer, paid, first, others) => {
+      bought = given.sales.filter(sale => sale.buyer == buyer.name)
+      named = (others + [first]).map(at => bought[at % bought.size].id)
+      owed = bought.filter(sale => named.has(sale.id)).sum(sale => sale.price)
+      :buyer_default(BuyerDefault { buyer: buyer.name, paid: owed * paid / 100, sales: named })
+    }
+    :paid_for_lot(buyer, paid, at) => :buyer_default(BuyerDefault {
+      buyer: buyer.name,
+      paid,
+      sales: [given.sales[at % given.sales.size].id],
+    })
+    :shrink(center, period, lost) => period.scaled(center, 10_000 - lost)
+    :swell(center, period, gained) => period.scaled(center, 10_000 + gained)
     :lighten(at, kept) => {
       delivery = deliveries[at % deliveries.size]
       :correct_delivery(DeliveryCorrection {
@@ -101,11 +146,11 @@ fn Step.change(self, given: Season, id: Text) -> Change {
         kg: delivery.kg.mul_div(kept, 100, :down),
       })
     }
-    :move(at, leaf) => :correct_delivery(DeliveryCorrection {
+    :move(at, weight, grower, run) => :correct_delivery(DeliveryCorrection {
       delivery: deliveries[at % deliveries.size].id,
-      kg: Weight.units(leaf.weight),
-      grower: leaf.grower.name,
-      batch: leaf.run.name,
+      kg: weight.map(units => Weight.units(units)),
+      grower: grower?.name,
+      batch: run?.name,
     })
     :deliver(leaf) => :add_delivery(leaf.delivery(id))
     :sell(lot) => :add_sale(lot.sale(id))
@@ -123,11 +168,14 @@ fn Trial.new(world: World) -> Trial {
 
 fn Trial.next_id(self) -> Text { "E{@book.event_ids.size}" }
 
-fn Trial.revise(edit self, steps: [Step]) -> Revision {
+// Returns none if the revision is refused, which has to be by both.
+fn Trial.revise(edit self, steps: [Step]) -> Revision? {
   id = @next_id()
   changes = List.filled_by(steps.size, at => steps[at].change(@plain.now, "{id}.{at}"))
-  expect @plain.revise(changes)
-  @book.revise(id, changes)
+  if @plain.revise(changes) { return @book.revise(id, changes) }
+
+  expect @book.revise(id, changes) fails _
+  none
 }
 
 fn Trial.expect_agreement(self) {
@@ -144,15 +192,18 @@ fn Trial.expect_agreement(self) {
   }
 }
 
-test "every revision agrees with the model" (world: World, steps: List<Step>) {
+test "every revision agrees with the model" (world: World, revisions: List<Few<Step>>) {
   var trial = Trial(world)
   trial.expect_agreement()
-  for step in steps {
-    revision = trial.revise([step])
-    trial.expect_agreement()
-    for pool in revision.pools {
-      expect revision.traces[0].pools.has(pool.after.pool.id) or pool.after == pool.before
+  for steps in revisions {
+    if trial.revise(steps) is some(revision) {
+      reached = revision.traces.flat_map(trace => trace.pools)
+      expect revision.pools.all(
+        pool => reached.has(pool.after.pool.id) or pool.after == pool.before
+      )
     }
+
+    trial.expect_agreement()
   }
 }
 
@@ -166,8 +217,13 @@ test "whatever came before, nobody loses more than their removed weight earned" 
   var trial = Trial(world)
   for step in steps { _ = trial.revise([step]) }
 
-  removal: Step = if delivery is some(at) { :lighten(at, kept) } else { :shrink(center, kept) }
-  revision = trial.revise([removal])
+  removal: Step = if delivery is some(at) {
+    :lighten(at, kept)
+  } else {
+    :shrink(center, Period {}, 10_000 - kept * 100)
+  }
+
+  revision = trial.revise([removal]) else panic("every center has a delivery")
   for grower in Grower.all {
     it_earned = revision.pools.sum(
       pool => pool.before.payout_to(grower.name)

@@ -1,10 +1,11 @@
 // A slow, plain model of the rules in README.md and NOTES.md. It keeps its own lists of the records
-// and makes each change itself, so it shares nothing with the library but the types of the input.
+// and makes each change itself, so it shares nothing with the library but its plain data types.
+import ./accounts { Payment, Payslip }
 import ./amounts { Weight }
 import ./records { BuyerDefault, CenterCorrection, Change, DeliveryCorrection }
 import ./season { Pool, Season }
 
-pub data Model { first: Season, now: Season }
+pub data Model { first: Season, now: Season, payslips: List<Payslip> = [] }
 
 pub fn Model.new(given: Season) -> Model { Model { first: given, now: given } }
 
@@ -171,4 +172,25 @@ pub fn Model.outcome(self, pool: Pool) -> Outcome {
 
   left = pool.reserve + now.left_at(rate)
   Outcome { tally: now, rate, reserve: max(left, 0), deficit: max(-left, 0) }
+}
+
+pub fn Model.payout_to(self, grower: Str) -> Int {
+  @now.pools.sum(pool => @outcome(pool).payout_to(grower))
+}
+
+// The model keeps no running balance. It's the change since the declaration, less what's been paid.
+pub fn Model.balance_of(self, grower: Str) -> Int {
+  settled = @payslips.filter(slip => slip.grower == grower).sum(slip => slip.adjustment)
+  @payout_to(grower) - Model(@first).payout_to(grower) - settled
+}
+
+pub fn Model.pay(edit self, payment: Payment) -> Payslip {
+  Payment { grower, advance, final_share } = payment
+  balance = @balance_of(grower)
+  most_held = final_share * @first.policy.recover_percent.units / 10_000
+  adjustment = if balance >= 0 { balance } else { -min(-balance, most_held) }
+  paid = advance + final_share + adjustment
+  slip = Payslip { grower, advance, final_share, adjustment, paid, carried: balance - adjustment }
+  @payslips.push(slip)
+  slip
 }

@@ -1,4 +1,4 @@
-// Runs generated seasons and revisions through the library, beside a plain model of its rules.
+// Runs generated seasons and events through the library, beside a plain model of its rules.
 import time
 import ./model { Model, pay_for }
 
@@ -34,6 +34,7 @@ data Terms { advance: Cents, reserve: Money, minimum: Money }
 data World {
   retain: WholePercent,
   draw: WholePercent,
+  recover: WholePercent,
   fine: Terms,
   standard: Terms,
   leaf: List<Leaf>,
@@ -54,6 +55,9 @@ type Step =
   | sell(Lot)
   | spend(Money, Run?)
 
+type Event = revise(Few<Step>) | pay(Few<Due>)
+
+data Due { grower: Grower, advance: Money, final_share: Money }
 data Period { from: Day? = none, through: Day? = none }
 
 fn Day.date(self) -> time.Date {
@@ -103,7 +107,11 @@ fn World.season(self) -> Season {
 
   lots = @lots + Buyer.all.map(buyer => Lot { buyer, first: :late, second: :coarse, price: 9001 })
   by_policy = Season {
-    policy: Policy { retain_percent: Percentage(@retain), draw_percent: Percentage(@draw) },
+    policy: Policy {
+      retain_percent: Percentage(@retain),
+      draw_percent: Percentage(@draw),
+      recover_percent: Percentage(@recover),
+    },
     pools: [@fine.pool("fine"), @standard.pool("standard")],
     batches: Run.all.map(run => Batch { id: run.name, pool: run.pool, made_kg: Weight(run.made) }),
     deliveries: List.filled_by(leaf.size, at => leaf[at].delivery("D{at}")),
@@ -172,10 +180,29 @@ fn Trial.next_id(self) -> Text { "E{@book.event_ids.size}" }
 fn Trial.revise(edit self, steps: [Step]) -> Revision? {
   id = @next_id()
   changes = List.filled_by(steps.size, at => steps[at].change(@plain.now, "{id}.{at}"))
-  if @plain.revise(changes) { return @book.revise(id, changes) }
+  earlier = copy @plain
+  if not @plain.revise(changes) {
+    expect @book.revise(id, changes) fails _
+    return none
+  }
 
-  expect @book.revise(id, changes) fails _
-  none
+  revision = @book.revise(id, changes)
+  expect Grower.all.map(grower => revision.by_grower().get(grower.name) else 0)
+    == Grower.all.map(grower => @plain.payout_to(grower.name) - earlier.payout_to(grower.name))
+
+  reached = revision.traces.flat_map(trace => trace.pools)
+  expect revision.pools.all(pool => reached.has(pool.after.pool.id) or pool.after == pool.before)
+  revision
+}
+
+fn Trial.pay(edit self, dues: [Due]) {
+  payments = dues.map(due => Payment {
+    grower: due.grower.name,
+    advance: due.advance,
+    final_share: due.final_share,
+  })
+
+  expect @book.pay(@next_id(), payments) == payments.map(payment => @plain.pay(payment))
 }
 
 fn Trial.expect_agreement(self) {
@@ -190,17 +217,18 @@ fn Trial.expect_agreement(self) {
       == Grower.all.map(grower => expected.payout_to(grower.name))
     expect (found.closing_reserve(), found.deficit) == (expected.reserve, expected.deficit)
   }
+
+  expect Grower.all.map(grower => @book.accounts.balance_of(grower.name))
+    == Grower.all.map(grower => @plain.balance_of(grower.name))
 }
 
-test "every revision agrees with the model" (world: World, revisions: List<Few<Step>>) {
+test "every revision and payment run agrees with the model" (world: World, events: List<Event>) {
   var trial = Trial(world)
   trial.expect_agreement()
-  for steps in revisions {
-    if trial.revise(steps) is some(revision) {
-      reached = revision.traces.flat_map(trace => trace.pools)
-      expect revision.pools.all(
-        pool => reached.has(pool.after.pool.id) or pool.after == pool.before
-      )
+  for event in events {
+    match event {
+      :revise(steps) => _ = trial.revise(steps)
+      :pay(dues) => trial.pay(dues)
     }
 
     trial.expect_agreement()

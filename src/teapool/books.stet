@@ -2,7 +2,7 @@
 import ./accounts { Accounts, Payment, Payslip, settled_for }
 import ./adjustments { Adjustment, payout, total_for }
 import ./amounts { max_amount }
-import ./pools { Settlement, Totals }
+import ./pools { Settlement, Totals, keeps_policy }
 import ./records { Change, Records }
 import ./refusals { Refusal }
 import ./season { Policy, Season }
@@ -20,6 +20,13 @@ pub type Book {
   claim @current.sum(each => each.totals.income)
     == @records.sales.values().sum(sale => sale.price - sale.unpaid)
   claim @current.sum(each => each.totals.costs) == @records.costs.values().sum(cost => cost.amount)
+  // However many revisions there have been, the draw limit is measured from this book's own
+  // declaration and policy, which nothing changes.
+  claim @current.size == @declared.size
+  claim every at, now in @current { keeps_policy(now, @declared[at], @policy) }
+  claim every method {
+    identical(@declared, old @declared) and @policy == old @policy
+  }
 
 pub data Revision {
   traces: List<Trace>,        // one for each change
@@ -53,6 +60,10 @@ pub fn Revision.by_grower(self) -> Map<Text, Int> {
 }
 
 pub fn Book.declare(given: Season) -> Book fails Refusal {
+  claim if succeeds {
+    result.policy == given.policy and identical(result.current, result.declared)
+  }
+
   records = Records.new(given)
   var declared = List<Settlement>()
   for id, totals in totals_by_pool(records) {
@@ -113,6 +124,10 @@ fn Book.reopen_all(self, all_totals: [Totals]) -> List<PoolRevision> fails Refus
         == all_totals.sum(totals => totals.income)
       and result.map(pool => pool.after).sum(each => each.totals.costs)
         == all_totals.sum(totals => totals.costs)
+  }
+
+  claim if succeeds {
+    every at, pool in result { keeps_policy(pool.after, @declared[at], @policy) }
   }
 
   var revised = List<PoolRevision>()

@@ -77,42 +77,55 @@ pub fn declare(pool: Pool, policy: Policy, take totals: Totals) -> Settlement {
   settle(pool, totals, rate)
 }
 
+// Whether a pool stands where the reserve policy lets revisions take it from its declaration.
+pub spec fn keeps_policy(now: Settlement, declared: Settlement, policy: Policy) -> Bool {
+  weights = now.totals.leaf.values()
+
+  // Only the guarantee draws more from the reserve than the policy allows.
+  is_draw_allowed = now.rate == declared.pool.advance_rate
+    or is_within_limit(now.reserve_movement, declared, policy)
+
+  // Growers lose no more than they must: one more cent on a cut rate would draw too much.
+  is_cut_too_deep = now.rate < declared.rate
+    and weights.any(kg => kg > 0)
+    and is_within_limit(now.totals.net() - bill(weights, now.rate.units + 1), declared, policy)
+
+  // The reserve never pays for a rate above the declared one.
+  is_rise_funded = now.rate <= declared.rate or now.reserve_movement >= declared.reserve_movement
+
+  now.pool == declared.pool and is_draw_allowed and not is_cut_too_deep and is_rise_funded
+}
+
+// Whether a season's reserve movement is within the draw limit of the one that was declared.
+spec fn is_within_limit(movement: Int, declared: Settlement, policy: Policy) -> Bool {
+  spare = max(declared.pool.reserve + declared.reserve_movement - declared.pool.minimum_reserve, 0)
+  (declared.reserve_movement - movement) * 10_000 <= spare * policy.draw_percent.units
+}
+
 // Settles a pool again, on corrected totals. It starts from the declaration and not from the last
 // revision, so that a run of small losses can't draw more than one large loss would.
 pub fn revise(declared: Settlement, policy: Policy, totals: Totals) -> Settlement {
-  spec spare = max(declared.closing_reserve() - declared.pool.minimum_reserve, 0)
   spec weights = totals.leaf.values()
 
   claim fails == (bill(weights, revised_rate(declared, policy, totals).units) > max_amount)
   claim if succeeds {
-    result.pool == declared.pool and identical(result.totals, totals)
+    keeps_policy(result, declared, policy) and identical(result.totals, totals)
   }
 
   claim if succeeds { result.rate == revised_rate(declared, policy, totals) }
-
-  // Only the guarantee draws more from the reserve than the policy allows.
-  claim if succeeds and result.rate > declared.pool.advance_rate {
-    is_within(declared.reserve_movement - result.reserve_movement, policy.draw_percent, spare)
-  }
-
-  // Growers lose no more than they must: one more cent on a cut rate would draw too much.
-  claim if succeeds and result.rate < declared.rate and weights.any(kg => kg > 0) {
-    not is_within(
-      declared.reserve_movement + bill(weights, result.rate.units + 1) - totals.net(),
-      policy.draw_percent,
-      spare,
-    )
-  }
-
-  // The reserve never pays for a rate above the declared one.
-  claim if succeeds and result.rate > declared.rate {
-    result.reserve_movement >= declared.reserve_movement
-  }
 
   settle(declared.pool, totals, revised_rate(declared, policy, totals))
 }
 
 fn revised_rate(declared: Settlement, policy: Policy, totals: Totals) -> Rate {
+  claim if result < declared.rate and totals.leaf.values().any(kg => kg > 0) {
+    not is_within_limit(
+      totals.net() - bill(totals.leaf.values(), result.units + 1),
+      declared,
+      policy,
+    )
+  }
+
   weights = totals.leaf.values()
   net = totals.net()
   spare = max(declared.closing_reserve() - declared.pool.minimum_reserve, 0)
@@ -120,11 +133,8 @@ fn revised_rate(declared: Settlement, policy: Policy, totals: Totals) -> Rate {
 
   unaided = best_rate(weights, net - max(declared.reserve_movement, retention(policy, net)))
   with_reserve = best_rate(weights, net - declared.reserve_movement + allowance)
+  proof bill_grows(weights, with_reserve.units + 1, weights, declared.pool.advance_rate.units + 1)
   max(declared.pool.advance_rate, max(unaided, min(with_reserve, declared.rate)))
-}
-
-spec fn is_within(amount: Int, percent: Percent, whole: Int) -> Bool {
-  amount * 10_000 <= whole * percent.units
 }
 
 fn retention(policy: Policy, net: Int) -> Int { percent_of(max(net, 0), policy.retain_percent) }

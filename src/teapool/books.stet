@@ -60,6 +60,7 @@ pub fn Revision.by_grower(self) -> Map<Text, Int> {
 }
 
 pub fn Book.declare(given: Season) -> Book fails Refusal {
+  claim if succeeds { result.records.are_those_of(given) }
   claim if succeeds {
     result.policy == given.policy and identical(result.current, result.declared)
   }

@@ -15,14 +15,54 @@ pub type Records {
   pub readonly sales: Map<Text, Sale> = Map(),
   pub readonly costs: Map<Text, Cost> = Map(),
 }
+  // Every delivery leads to a pool, through its batch.
+  claim every id, pool in @pools { pool.id == id }
+  claim every id, batch in @batches { batch.id == id and @pools.has(batch.pool) }
+  claim every _, delivery in @deliveries { @batches.has(delivery.batch) }
+
+// Whether these are a season's records as they were given, with none dropped, added or altered.
+pub spec fn Records.are_those_of(self, given: Season) -> Bool {
+  @pools.values() == given.pools
+    and @batches.values() == given.batches
+    and @deliveries.values() == given.deliveries
+    and identical(@sales.values(), given.sales)
+    and @costs.values() == given.costs
+}
 
 internal fn Records.new(given: Season) -> Records {
+  claim if succeeds { result.are_those_of(given) }
+
   var records = Records {}
-  for pool in given.pools { insert(edit records.pools, :pool, pool.id, pool) }
-  for batch in given.batches { records.add_batch(batch) }
-  for delivery in given.deliveries { records.add_delivery(delivery) }
-  for sale in given.sales { records.add_sale(sale) }
-  for cost in given.costs { records.add_cost(cost) }
+  for at, pool in given.pools {
+    invariant records.pools.values() == given.pools[..at]
+
+    insert(edit records.pools, :pool, pool.id, pool)
+  }
+
+  for at, batch in given.batches {
+    invariant records.batches.values() == given.batches[..at]
+
+    records.add_batch(batch)
+  }
+
+  for at, delivery in given.deliveries {
+    invariant records.deliveries.values() == given.deliveries[..at]
+
+    records.add_delivery(delivery)
+  }
+
+  for at, sale in given.sales {
+    invariant identical(records.sales.values(), given.sales[..at])
+
+    records.add_sale(sale)
+  }
+
+  for at, cost in given.costs {
+    invariant records.costs.values() == given.costs[..at]
+
+    records.add_cost(cost)
+  }
+
   records
 }
 
@@ -57,7 +97,11 @@ fn Records.check_pool(self, pool: Str) {
 
 fn Records.check_batch(self, batch: Str) { _ = @pool_of(batch) }
 
-fn insert<T: Owned>(edit by_id: Map<Text, T>, kind: Kind, id: Str, take record: T) {
+fn insert<T: Owned + Copy>(edit by_id: Map<Text, T>, kind: Kind, id: Str, take record: T) {
+  claim if succeeds {
+    identical(by_id.values(), (old by_id).values() + [old record])
+  }
+
   if by_id.has(id) { fail Refusal.repeated(kind, id) }
   by_id[id] = record
 }

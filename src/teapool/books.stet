@@ -67,9 +67,9 @@ pub fn Book.declare(given: Season) -> Book fails Refusal {
 
   records = Records.new(given)
   var declared = List<Settlement>()
-  for id, totals in totals_by_pool(records) {
-    settlement = pools.declare(records.pools[id], given.policy, totals) catch problem {
-      fail :unsettled(id, problem)
+  for at, totals in totals_by_pool(records) {
+    settlement = pools.declare(given.pools[at], given.policy, totals) catch problem {
+      fail :unsettled(given.pools[at].id, problem)
     }
 
     declared.push(settlement)
@@ -106,7 +106,7 @@ pub fn Book.revise(edit self, id: Str, changes: [Change]) -> Revision fails Refu
     traces.push(Trace { change, pools: corrected.apply(change) })
   }
 
-  revised = @reopen_all(totals_by_pool(corrected).values())
+  revised = @reopen_all(totals_by_pool(corrected))
   current = revised.map(pool => pool.after)
   check_size(current)
 

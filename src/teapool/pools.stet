@@ -5,12 +5,11 @@ import ./season { Policy, Pool }
 
 part less_leaf
 
+// Each grower's weight in one pool.
+pub type Leaf = Map<Text, Kg>
+
 // All that the records say about one pool.
-pub data Totals {
-  income: Shillings,
-  costs: Shillings,
-  leaf: Map<Text, Kg>,  // by grower
-}
+pub data Totals { income: Shillings, costs: Shillings, leaf: Leaf }
 
 pub fn Totals.net(self) -> Int { @income - @costs }
 

@@ -1,58 +1,95 @@
-// Follows each sale, cost and delivery through its batches to the pools.
+// Follows each sale, cost and delivery through its batches to the pools. Each list that's returned
+// has one item for each pool, in the order that the pools were given.
 import decimal
 import ./amounts { Kg, Shillings }
-import ./pools { Totals }
+import ./pools { Leaf, Totals }
 import ./records { Records }
-import ./refusals { Refusal }
-import ./season { Cost, Delivery, Sale }
+import ./refusals { Kind, Refusal }
+import ./season { Batch, Cost, Delivery, Pool, Sale }
 
-pub type ByPool = Map<Text, Totals>
-
-pub spec fn all_income(by_pool: ByPool) -> Int { by_pool.values().sum(totals => totals.income) }
-pub spec fn all_costs(by_pool: ByPool) -> Int { by_pool.values().sum(totals => totals.costs) }
+type Pools = Map<Text, Pool>
+type Batches = Map<Text, Batch>
 
 // A pool, and the weight of made tea by which it takes part in a sale or a cost.
 type Stake { pool: Text, weight: Int }
 
-pub fn totals_by_pool(records: Records) -> ByPool {
+pub fn totals_by_pool(records: Records) -> List<Totals> {
   // Every shilling that was received or spent lands in a pool, once.
   claim if succeeds {
-    all_income(result) == records.sales.values().sum(sale => sale.price - sale.unpaid)
+    result.sum(totals => totals.income)
+      == records.sales.values().sum(sale => sale.price - sale.unpaid)
   }
 
   claim if succeeds {
-    all_costs(result) == records.costs.values().sum(cost => cost.amount)
+    result.sum(totals => totals.costs) == records.costs.values().sum(cost => cost.amount)
   }
 
-  var by_pool = ByPool()
-  for id, _ in records.pools { by_pool[id] = Totals { income: 0, costs: 0, leaf: Map() } }
+  leaf = leaf_by_pool(records)
+
+  // These aren't given the deliveries, so no change to those can move a pool's money.
+  income = income_by_pool(records.pools, records.batches, records.sales)
+  costs = costs_by_pool(records.pools, records.batches, records.costs)
+  List.filled_by(leaf.size, at => Totals { income: income[at], costs: costs[at], leaf: leaf[at] })
+}
+
+fn leaf_by_pool(records: Records) -> List<Leaf> {
+  claim if succeeds { result.size == records.pools.size }
+
+  var by_pool = for_each_pool(records.pools, Leaf())
   for _, delivery in records.deliveries {
     add_leaf(edit by_pool, records.pool_of(delivery.batch), delivery)
   }
 
-  for _, sale in records.sales { add_income(edit by_pool, sale, stakes_in(sale, records)) }
+  by_pool.values()
+}
 
-  shared = made_tea(records)
-  for _, cost in records.costs {
+fn income_by_pool(all_pools: Pools, batches: Batches, sales: Map<Text, Sale>) -> List<Shillings> {
+  claim if succeeds { result.size == all_pools.size }
+  claim if succeeds {
+    result.sum() == sales.values().sum(sale => sale.price - sale.unpaid)
+  }
+
+  var by_pool = for_each_pool<Shillings>(all_pools, 0)
+  for _, sale in sales {
+    stakes = sale.tea.map((batch, kg) => Stake { pool: batches[batch].pool, weight: kg.units })
+    add_shares(edit by_pool, sale.price - sale.unpaid, stakes, :sale, sale.id)
+  }
+
+  by_pool.values()
+}
+
+fn costs_by_pool(all_pools: Pools, batches: Batches, costs: Map<Text, Cost>) -> List<Shillings> {
+  claim if succeeds { result.size == all_pools.size }
+  claim if succeeds { result.sum() == costs.values().sum(cost => cost.amount) }
+
+  shared = made_tea(batches)
+  var by_pool = for_each_pool<Shillings>(all_pools, 0)
+  for _, cost in costs {
     if cost.pool is some(pool) {
-      add_cost(edit by_pool, cost, [Stake { pool, weight: 1 }])
+      add_shares(edit by_pool, cost.amount, [Stake { pool, weight: 1 }], :cost, cost.id)
     } else {
-      add_cost(edit by_pool, cost, shared)
+      if shared.is_empty() { fail Refusal.no_tea_to_bear(cost.id) }
+      add_shares(edit by_pool, cost.amount, shared, :cost, cost.id)
     }
   }
 
-  by_pool
+  by_pool.values()
 }
 
-fn stakes_in(sale: Sale, records: Records) -> List<Stake> {
-  sale.tea.map((batch, kg) => Stake { pool: records.pool_of(batch), weight: kg.units })
+fn for_each_pool<T: Owned + Copy>(all_pools: Pools, start: T) -> Map<Text, T> {
+  claim result.keys() == all_pools.keys()
+  claim every _, value in result { identical(value, start) }
+
+  var by_pool = Map<Text, T>()
+  for id in all_pools.keys() { by_pool[id] = start }
+  by_pool
 }
 
 // Shared costs go by made tea and not by green leaf. Otherwise a grower's corrected weight in one
 // pool would push costs onto the others, and cut their rates.
-fn made_tea(records: Records) -> List<Stake> {
+fn made_tea(batches: Batches) -> List<Stake> {
   var weights = Map<Text, Kg>()
-  for id, batch in records.batches {
+  for id, batch in batches {
     edit kg = weights.get_or_insert(batch.pool, 0)
     kg = Kg.of(kg + batch.made_kg) else fail Refusal.too_large(:batch, id)
   }
@@ -60,40 +97,31 @@ fn made_tea(records: Records) -> List<Stake> {
   weights.map((pool, kg) => Stake { pool, weight: kg.units })
 }
 
-fn add_leaf(edit by_pool: ByPool, pool: Str, delivery: Delivery) {
-  claim all_income(by_pool) == all_income(old by_pool)
-    and all_costs(by_pool) == all_costs(old by_pool)
-
-  edit totals = by_pool.get(pool) else panic("records name only their own pools")
-  edit kg = totals.leaf.get_or_insert(delivery.grower, 0)
+fn add_leaf(edit by_pool: Map<Text, Leaf>, pool: Str, delivery: Delivery) {
+  edit leaf = by_pool.get(pool) else panic("records name only their own pools")
+  edit kg = leaf.get_or_insert(delivery.grower, 0)
   kg = Kg.of(kg + delivery.kg) else fail Refusal.too_large(:delivery, delivery.id)
 }
 
-fn add_income(edit by_pool: ByPool, sale: Sale, stakes: [Stake]) {
+// Splits an amount among the pools that have a stake in it. `kind` and `id` name its record.
+fn add_shares(
+  edit by_pool: Map<Text, Shillings>,
+  amount: Int,
+  stakes: [Stake],
+  kind: Kind,
+  id: Str,
+) {
+  claim by_pool.size == old by_pool.size
   claim if succeeds {
-    all_income(by_pool) == all_income(old by_pool) + sale.price - sale.unpaid
+    by_pool.values().sum() == (old by_pool).values().sum() + amount
   }
 
-  claim all_costs(by_pool) == all_costs(old by_pool)
-
-  shares = split(sale.price - sale.unpaid, stakes) else panic("a lot has some tea in it")
+  shares = decimal.split_by_weights(amount, stakes.map(stake => stake.weight))
+    else panic("there's a stake, and made tea has some weight")
   for at, share in shares {
-    edit totals = by_pool.get(stakes[at].pool) else panic("records name only their own pools")
-    totals.income = Shillings.of(totals.income + share) else fail Refusal.too_large(:sale, sale.id)
+    invariant by_pool.values().sum() == (old by_pool).values().sum() + shares[..at].sum()
+
+    edit total = by_pool.get(stakes[at].pool) else panic("records name only their own pools")
+    total = Shillings.of(total + share) else fail Refusal.too_large(kind, id)
   }
-}
-
-fn add_cost(edit by_pool: ByPool, cost: Cost, stakes: [Stake]) {
-  claim if succeeds { all_costs(by_pool) == all_costs(old by_pool) + cost.amount }
-  claim all_income(by_pool) == all_income(old by_pool)
-
-  shares = split(cost.amount, stakes) else fail Refusal.no_tea_to_bear(cost.id)
-  for at, share in shares {
-    edit totals = by_pool.get(stakes[at].pool) else panic("records name only their own pools")
-    totals.costs = Shillings.of(totals.costs + share) else fail Refusal.too_large(:cost, cost.id)
-  }
-}
-
-fn split(amount: Int, stakes: [Stake]) -> List<Int>? {
-  decimal.split_by_weights(amount, stakes.map(stake => stake.weight))
 }

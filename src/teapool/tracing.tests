@@ -1,7 +1,11 @@
 import ./samples { sample_season, sample_with }
 import ./season { Season }
 
-fn traced(given: Season) -> ByPool { totals_by_pool(Records.new(given)) }
+fn traced(given: Season) -> Map<Text, Totals> {
+  var by_pool = Map<Text, Totals>()
+  for at, totals in totals_by_pool(Records.new(given)) { by_pool[given.pools[at].id] = totals }
+  by_pool
+}
 
 test "a blend's price and a shared cost are split by made tea" {
   by_pool = traced(sample_season())

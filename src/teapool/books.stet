@@ -6,7 +6,7 @@ import ./pools { Settlement, Totals, keeps_policy }
 import ./records { Change, Records }
 import ./refusals { Refusal }
 import ./season { Policy, Season }
-import ./tracing { totals_by_pool }
+import ./tracing { is_leaf_of, totals_by_pool }
 
 pub type Book {
   pub readonly policy: Policy,
@@ -20,6 +20,10 @@ pub type Book {
   claim @current.sum(each => each.totals.income)
     == @records.sales.values().sum(sale => sale.price - sale.unpaid)
   claim @current.sum(each => each.totals.costs) == @records.costs.values().sum(cost => cost.amount)
+  // Each pool is settled once, and on just the leaf that each grower delivered to its batches.
+  claim @current.size == @records.pools.size
+  claim every at, now in @current { now.pool == @records.pools.values()[at] }
+  claim every now in @current { is_leaf_of(now.totals.leaf, now.pool.id, @records) }
   // However many revisions there have been, the draw limit is measured from this book's own
   // declaration and policy, which nothing changes.
   claim @current.size == @declared.size
@@ -129,6 +133,10 @@ fn Book.reopen_all(self, all_totals: [Totals]) -> List<PoolRevision> fails Refus
 
   claim if succeeds {
     every at, pool in result { keeps_policy(pool.after, @declared[at], @policy) }
+  }
+
+  claim if succeeds {
+    every at, pool in result { pool.after.totals == all_totals[at] }
   }
 
   var revised = List<PoolRevision>()

@@ -36,6 +36,8 @@ pub data DeliveryCorrection { delivery: Id, kg: Kg? = none, grower: Id? = none, 
 
 // Returns the pools that the change reaches. A failure may leave it half made, so work on a copy.
 internal fn Records.apply(edit self, change: Change) -> List<Text> {
+  claim identical(@pools, old @pools) and identical(@batches, old @batches)
+
   batches: List<Text> = match change {
     :buyer_default(notice) => @record_default(notice)
     :correct_center(correction) => @correct_center(correction)

@@ -8,6 +8,11 @@ part less_leaf
 // Each grower's weight in one pool.
 pub type Leaf = Map<Text, Kg>
 
+// In a weight's units.
+pub spec fn weight_in(leaf: Leaf, grower: Str) -> Int {
+  if leaf.get(grower) is some(kg) { kg.units } else { 0 }
+}
+
 // All that the records say about one pool.
 pub data Totals { income: Shillings, costs: Shillings, leaf: Leaf }
 

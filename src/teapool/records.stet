@@ -29,6 +29,21 @@ pub spec fn Records.are_those_of(self, given: Season) -> Bool {
     and @costs.values() == given.costs
 }
 
+// All the leaf that a grower has on record in a pool's batches, in a weight's units.
+pub spec fn Records.delivered(self, pool: Str, grower: Str) -> Int {
+  @deliveries.values().sum(delivery => weight_toward(delivery, @batches, pool, grower))
+}
+
+pub spec fn weight_toward(
+  delivery: Delivery,
+  batches: Map<Text, Batch>,
+  pool: Str,
+  grower: Str,
+) -> Int {
+  batch = batches.get(delivery.batch) else return 0
+  if batch.pool == pool and delivery.grower == grower { delivery.kg.units } else { 0 }
+}
+
 internal fn Records.new(given: Season) -> Records {
   claim if succeeds { result.are_those_of(given) }
 

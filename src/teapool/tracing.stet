@@ -2,8 +2,8 @@
 // has one item for each pool, in the order that the pools were given.
 import decimal
 import ./amounts { Kg, Shillings }
-import ./pools { Leaf, Totals }
-import ./records { Records }
+import ./pools { Leaf, Totals, weight_in }
+import ./records { Records, weight_toward }
 import ./refusals { Kind, Refusal }
 import ./season { Batch, Cost, Delivery, Pool, Sale }
 
@@ -12,6 +12,11 @@ type Batches = Map<Text, Batch>
 
 // A pool, and the weight of made tea by which it takes part in a sale or a cost.
 type Stake { pool: Text, weight: Int }
+
+// Whether each grower's weight in a pool is just what their deliveries to it add up to.
+pub spec fn is_leaf_of(leaf: Leaf, pool: Str, records: Records) -> Bool {
+  every grower: Text { weight_in(leaf, grower) == records.delivered(pool, grower) }
+}
 
 pub fn totals_by_pool(records: Records) -> List<Totals> {
   // Every shilling that was received or spent lands in a pool, once.
@@ -24,6 +29,13 @@ pub fn totals_by_pool(records: Records) -> List<Totals> {
     result.sum(totals => totals.costs) == records.costs.values().sum(cost => cost.amount)
   }
 
+  claim if succeeds { result.size == records.pools.size }
+  claim if succeeds {
+    every at, totals in result {
+      is_leaf_of(totals.leaf, records.pools.values()[at].id, records)
+    }
+  }
+
   leaf = leaf_by_pool(records)
 
   // These aren't given the deliveries, so no change to those can move a pool's money.
@@ -34,10 +46,24 @@ pub fn totals_by_pool(records: Records) -> List<Totals> {
 
 fn leaf_by_pool(records: Records) -> List<Leaf> {
   claim if succeeds { result.size == records.pools.size }
+  claim if succeeds {
+    every at, leaf in result { is_leaf_of(leaf, records.pools.values()[at].id, records) }
+  }
 
   var by_pool = for_each_pool(records.pools, Leaf())
+  spec var done = 0
   for _, delivery in records.deliveries {
+    invariant done + _rest.size() == records.deliveries.size and 0 <= done
+    invariant by_pool.keys() == records.pools.keys()
+    invariant every pool: Text {
+      every grower: Text {
+        weight_at(by_pool, pool, grower) == records.deliveries.values()[..done]
+          .sum(each => weight_toward(each, records.batches, pool, grower))
+      }
+    }
+
     add_leaf(edit by_pool, records.pool_of(delivery.batch), delivery)
+    spec done += 1
   }
 
   by_pool.values()
@@ -97,7 +123,21 @@ fn made_tea(batches: Batches) -> List<Stake> {
   weights.map((pool, kg) => Stake { pool, weight: kg.units })
 }
 
+spec fn weight_at(by_pool: Map<Text, Leaf>, pool: Str, grower: Str) -> Int {
+  if by_pool.get(pool) is some(leaf) { weight_in(leaf, grower) } else { 0 }
+}
+
 fn add_leaf(edit by_pool: Map<Text, Leaf>, pool: Str, delivery: Delivery) {
+  claim by_pool.keys() == (old by_pool).keys()
+  claim if succeeds {
+    every other: Text {
+      every grower: Text {
+        weight_at(by_pool, other, grower) - weight_at(old by_pool, other, grower)
+          == if other == pool and grower == delivery.grower { delivery.kg.units } else { 0 }
+      }
+    }
+  }
+
   edit leaf = by_pool.get(pool) else panic("records name only their own pools")
   edit kg = leaf.get_or_insert(delivery.grower, 0)
   kg = Kg.of(kg + delivery.kg) else fail Refusal.too_large(:delivery, delivery.id)

@@ -3,10 +3,13 @@ import ./accounts { Accounts, Payment, Payslip, settled_for }
 import ./adjustments { Adjustment, payout, total_for }
 import ./amounts { max_amount }
 import ./pools { Settlement, Totals, keeps_policy }
-import ./records { Change, Records }
+import ./rates { per_shilling }
+import ./records { Change, Records, weight_toward }
 import ./refusals { Refusal }
-import ./season { Policy, Season }
+import ./season { Delivery, Policy, Season }
 import ./tracing { is_leaf_of, totals_by_pool }
+
+part guarantee
 
 pub type Book {
   pub readonly policy: Policy,

@@ -18,6 +18,11 @@ pub spec fn payout(settlement: Settlement, grower: Str) -> Int {
   earned(settlement.kg_of(grower).units, settlement.rate.units)
 }
 
+// The shillings that a grower's removed weight had added to their payout.
+pub spec fn removed_earnings(before: Settlement, after: Settlement, grower: Str) -> Int {
+  payout(before, grower) - earned(after.kg_of(grower).units, before.rate.units)
+}
+
 pub spec fn total_for(adjustments: [Adjustment], grower: Str) -> Int {
   adjustments.sum(each => if each.grower == grower { each.amount } else { 0 })
 }
@@ -52,7 +57,7 @@ pub fn between(before: Settlement, after: Settlement) -> List<Adjustment> {
 // more than was ever paid for it, so it's priced at the old one.
 fn adjust(grower: Str, before: Settlement, after: Settlement) -> Adjustment {
   spec removed = before.kg_of(grower).units - after.kg_of(grower).units
-  spec it_earned = payout(before, grower) - earned(after.kg_of(grower).units, before.rate.units)
+  spec it_earned = removed_earnings(before, after, grower)
 
   claim result.grower == grower and result.amount == payout(after, grower) - payout(before, grower)
 

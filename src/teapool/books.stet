@@ -1,8 +1,8 @@
 // One season's book: its declaration, its revisions, and what they leave each grower owed or owing.
 import ./accounts { Accounts, Payment, Payslip, settled_for }
-import ./adjustments { Adjustment, payout, total_for }
+import ./adjustments { Adjustment, payout, removed_earnings, total_for }
 import ./amounts { max_amount }
-import ./pools { Settlement, Totals, keeps_policy }
+import ./pools { Settlement, Totals, is_only_lighter, keeps_policy }
 import ./rates { per_shilling }
 import ./records { Change, Records, weight_toward }
 import ./refusals { Refusal }
@@ -52,6 +52,15 @@ pub type PoolRevision {
   // Its adjustments come to just the change in each grower's payout.
   claim every grower: Text {
     total_for(@adjustments, grower) == payout(@after, grower) - payout(@before, grower)
+  }
+  // Less leaf alone never cuts the rate, so it costs a grower no more than it earned.
+  claim if is_only_lighter(@before, @after) and @after.totals.leaf.values().any(kg => kg > 0) {
+    @after.rate >= @before.rate
+  }
+  claim if is_only_lighter(@before, @after) {
+    every grower: Text {
+      -total_for(@adjustments, grower) <= removed_earnings(@before, @after, grower)
+    }
   }
 
 pub fn PoolRevision.is_affected(self) -> Bool { @after.totals != @before.totals }
@@ -152,6 +161,8 @@ fn Book.reopen_all(self, all_totals: [Totals]) -> List<PoolRevision> fails Refus
 
 fn reopen(declared: Settlement, before: Settlement, policy: Policy, totals: Totals) -> PoolRevision
     fails Refusal {
+  proved require keeps_policy(before, declared, policy)
+
   if totals == before.totals {
     return PoolRevision { before, after: before, adjustments: [] }
   }
@@ -160,6 +171,8 @@ fn reopen(declared: Settlement, before: Settlement, policy: Policy, totals: Tota
     fail :unsettled(before.pool.id, problem)
   }
 
+  proof pools.revisions_make_no_idle_cut(declared, policy, before, after)
+  proof pools.less_leaf_keeps_rate(before, after)
   PoolRevision { before, after, adjustments: adjustments.between(before, after) }
 }
 

@@ -2,56 +2,53 @@
 // lost the weight would pay for it twice: once as weight, and again through the rate.
 part of pools
 
-// The same growers, none with more leaf than before, and some with a little left.
-spec fn is_lighter(now: [Kg], was: [Kg]) -> Bool {
-  now.size == was.size and now.any(kg => kg > 0) and every i in 0..now.size { now[i] <= was[i] }
+// Whether a rate was cut only for a reason: the pool has less money, or no leaf, or one more cent
+// would cost more than it paid before.
+pub spec fn has_no_idle_cut(before: Settlement, after: Settlement) -> Bool {
+  weights = after.totals.leaf.values()
+  after.rate >= before.rate
+    or after.totals.net() < before.totals.net()
+    or not weights.any(kg => kg > 0)
+    or bill(weights, after.rate.units + 1) > before.payouts
 }
 
-// In a first revision, less leaf never takes the rate below the declared one.
-pub proof fn less_leaf_keeps_declared_rate(declared: Settlement, policy: Policy, now: Totals) {
-  require now.net() >= declared.totals.net()
-  require is_lighter(now.leaf.values(), declared.totals.leaf.values())
-  claim revised_rate(declared, policy, now) >= declared.rate
-
-  bill_grows(
-    now.leaf.values(),
-    revised_rate(declared, policy, now).units + 1,
-    declared.totals.leaf.values(),
-    declared.rate.units,
-  )
-}
-
-// Nor does it lower the rate that an earlier revision set.
-pub proof fn less_leaf_keeps_revised_rate(
+// `before` may be the declaration itself, or what any earlier revision left.
+pub proof fn revisions_make_no_idle_cut(
   declared: Settlement,
   policy: Policy,
-  was: Totals,
-  now: Totals,
+  before: Settlement,
+  after: Settlement,
 ) {
-  require now.net() == was.net()
-  require is_lighter(now.leaf.values(), was.leaf.values())
-  claim revised_rate(declared, policy, now) >= revised_rate(declared, policy, was)
+  require keeps_policy(before, declared, policy), keeps_policy(after, declared, policy)
+  require pays_full_rise(after, declared, policy)
+  claim has_no_idle_cut(before, after)
 
-  (light, heavy) = (now.leaf.values(), was.leaf.values())
-  prove every budget: Int {
-    if budget <= rates.max_budget { best_rate(light, budget) >= best_rate(heavy, budget) }
-  } by {
-    budget_goes_further(light, heavy, budget)
+  (was, now) = (max(before.totals.net(), 0), max(after.totals.net(), 0))
+  prove if now >= was {
+    (now - was) * policy.retain_percent.units <= (now - was) * 10_000
   }
 }
 
-proof fn budget_goes_further(light: List<Kg>, heavy: List<Kg>, budget: Int) {
-  require is_lighter(light, heavy),
-    heavy.size <= Size.max_items(),
-    Int.min_value() <= budget <= rates.max_budget
-  claim best_rate(light, budget) >= best_rate(heavy, budget)
+// The pool has as much money as before, and no grower has more leaf in it.
+pub spec fn is_only_lighter(before: Settlement, after: Settlement) -> Bool {
+  after.totals.net() >= before.totals.net()
+    and nobody_has_more(after.totals.leaf, before.totals.leaf)
 }
 
-proof fn bill_grows(light: [Kg], low: Int, heavy: [Kg], high: Int) {
-  require light.size == heavy.size, every i in 0..light.size { light[i] <= heavy[i] }
-  claim if 0 <= low <= high { bill(light, low) <= bill(heavy, high) }
-
-  if light.size > 0 {
-    bill_grows(light[..light.size - 1], low, heavy[..heavy.size - 1], high)
+pub proof fn less_leaf_keeps_rate(before: Settlement, after: Settlement) {
+  require has_no_idle_cut(before, after)
+  claim if is_only_lighter(before, after) and after.totals.leaf.values().any(kg => kg > 0) {
+    after.rate >= before.rate
   }
+
+  if is_only_lighter(before, after) {
+    weighing.less_leaf_costs_less(after.totals.leaf, before.totals.leaf, before.rate.units)
+    bill_grows(after.totals.leaf.values(), after.rate.units + 1, before.rate.units)
+  }
+}
+
+proof fn bill_grows(weights: [Kg], low: Int, high: Int) {
+  claim if 0 <= low <= high { bill(weights, low) <= bill(weights, high) }
+
+  if weights.size > 0 { bill_grows(weights[..weights.size - 1], low, high) }
 }

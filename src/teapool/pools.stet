@@ -2,16 +2,9 @@
 import ./amounts { Kg, Percent, Rate, Shillings, max_amount, percent_of }
 import ./rates { best_rate, bill, bill_within, can_pay, earned, earnings, per_shilling }
 import ./season { Policy, Pool }
+import ./weighing { Leaf, nobody_has_more, weight_in }
 
 part less_leaf
-
-// Each grower's weight in one pool.
-pub type Leaf = Map<Text, Kg>
-
-// In a weight's units.
-pub spec fn weight_in(leaf: Leaf, grower: Str) -> Int {
-  if leaf.get(grower) is some(kg) { kg.units } else { 0 }
-}
 
 // All that the records say about one pool.
 pub data Totals { income: Shillings, costs: Shillings, leaf: Leaf }
@@ -44,7 +37,11 @@ pub type Settlement {
 
 pub fn Settlement.closing_reserve(self) -> Int { @pool.reserve + @reserve_movement }
 
-pub fn Settlement.kg_of(self, grower: Str) -> Kg { @totals.leaf.get(grower) else 0 }
+pub fn Settlement.kg_of(self, grower: Str) -> Kg {
+  claim result.units == weight_in(@totals.leaf, grower)
+
+  @totals.leaf.get(grower) else 0
+}
 
 // A grower's payout for the season, which includes their advances.
 pub fn Settlement.payout_to(self, grower: Str) -> Int {
@@ -95,7 +92,8 @@ pub spec fn keeps_policy(now: Settlement, declared: Settlement, policy: Policy) 
     and is_within_limit(now.totals.net() - bill(weights, now.rate.units + 1), declared, policy)
 
   // The reserve never pays for a rate above the declared one.
-  is_rise_funded = now.rate <= declared.rate or now.reserve_movement >= declared.reserve_movement
+  is_rise_funded = now.rate <= declared.rate
+    or allows_rise(now.reserve_movement, now.totals.net(), declared, policy)
 
   now.pool == declared.pool and is_draw_allowed and not is_cut_too_deep and is_rise_funded
 }
@@ -104,6 +102,19 @@ pub spec fn keeps_policy(now: Settlement, declared: Settlement, policy: Policy) 
 spec fn is_within_limit(movement: Int, declared: Settlement, policy: Policy) -> Bool {
   spare = max(declared.pool.reserve + declared.reserve_movement - declared.pool.minimum_reserve, 0)
   (declared.reserve_movement - movement) * 10_000 <= spare * policy.draw_percent.units
+}
+
+// Whether the reserve gets both what was declared and what the policy retains of `net`.
+spec fn allows_rise(movement: Int, net: Int, declared: Settlement, policy: Policy) -> Bool {
+  movement >= declared.reserve_movement
+    and (movement + 1) * 10_000 > max(net, 0) * policy.retain_percent.units
+}
+
+// Whether a pool that has leaf pays as much of a rise as the policy allows.
+pub spec fn pays_full_rise(now: Settlement, declared: Settlement, policy: Policy) -> Bool {
+  (weights, net) = (now.totals.leaf.values(), now.totals.net())
+  not (weights.any(kg => kg > 0)
+    and allows_rise(net - bill(weights, now.rate.units + 1), net, declared, policy))
 }
 
 // Settles a pool again, on corrected totals. It starts from the declaration and not from the last
@@ -116,6 +127,7 @@ pub fn revise(declared: Settlement, policy: Policy, totals: Totals) -> Settlemen
     keeps_policy(result, declared, policy) and identical(result.totals, totals)
   }
 
+  claim if succeeds { pays_full_rise(result, declared, policy) }
   claim if succeeds { result.rate == revised_rate(declared, policy, totals) }
 
   settle(declared.pool, totals, revised_rate(declared, policy, totals))
@@ -130,6 +142,15 @@ fn revised_rate(declared: Settlement, policy: Policy, totals: Totals) -> Rate {
     )
   }
 
+  claim if totals.leaf.values().any(kg => kg > 0) {
+    not allows_rise(
+      totals.net() - bill(totals.leaf.values(), result.units + 1),
+      totals.net(),
+      declared,
+      policy,
+    )
+  }
+
   weights = totals.leaf.values()
   net = totals.net()
   spare = max(declared.closing_reserve() - declared.pool.minimum_reserve, 0)
@@ -137,8 +158,10 @@ fn revised_rate(declared: Settlement, policy: Policy, totals: Totals) -> Rate {
 
   unaided = best_rate(weights, net - max(declared.reserve_movement, retention(policy, net)))
   with_reserve = best_rate(weights, net - declared.reserve_movement + allowance)
-  proof bill_grows(weights, with_reserve.units + 1, weights, declared.pool.advance_rate.units + 1)
-  max(declared.pool.advance_rate, max(unaided, min(with_reserve, declared.rate)))
+  rate = max(declared.pool.advance_rate, max(unaided, min(with_reserve, declared.rate)))
+  proof bill_grows(weights, with_reserve.units + 1, rate.units + 1)
+  proof bill_grows(weights, unaided.units + 1, rate.units + 1)
+  rate
 }
 
 fn retention(policy: Policy, net: Int) -> Int { percent_of(max(net, 0), policy.retain_percent) }

@@ -2,10 +2,11 @@
 // has one item for each pool, in the order that the pools were given.
 import decimal
 import ./amounts { Kg, Shillings }
-import ./pools { Leaf, Totals, weight_in }
+import ./pools { Totals }
 import ./records { Records, weight_toward }
 import ./refusals { Kind, Refusal }
 import ./season { Batch, Cost, Delivery, Pool, Sale }
+import ./weighing { Leaf, weight_in }
 
 type Pools = Map<Text, Pool>
 type Batches = Map<Text, Batch>

@@ -1,0 +1,71 @@
+// Each grower's weight in one pool, and what proofs need to compare it before and after a revision.
+import ./amounts { Kg }
+import ./rates { bill, earned }
+
+pub type Leaf = Map<Text, Kg>
+
+// In a weight's units.
+pub spec fn weight_in(leaf: Leaf, grower: Str) -> Int {
+  if leaf.get(grower) is some(kg) { kg.units } else { 0 }
+}
+
+pub spec fn nobody_has_more(now: Leaf, was: Leaf) -> Bool {
+  every grower: Text { weight_in(now, grower) <= weight_in(was, grower) }
+}
+
+pub proof fn less_leaf_costs_less(now: Leaf, was: Leaf, rate: Int) {
+  require nobody_has_more(now, was), rate >= 0
+  claim bill(now.values(), rate) <= bill(was.values(), rate)
+
+  growers = growers_in(now, was)
+  bill_by_grower(now, growers, rate)
+  bill_by_grower(was, growers, rate)
+  sum_le(
+    growers,
+    grower => earned(weight_in(now, grower), rate),
+    grower => earned(weight_in(was, grower), rate),
+  )
+}
+
+// A revision can add, drop and reorder a pool's growers, so two bills are compared over this list.
+spec fn growers_in(now: Leaf, was: Leaf) -> List<Text> {
+  claim result.all_distinct(grower => grower)
+  claim every grower, _ in now { result.has(grower) }
+  claim every grower, _ in was { result.has(grower) }
+
+  was.keys() + now.keys().filter(grower => not was.has(grower))
+}
+
+proof fn bill_by_grower(leaf: Leaf, growers: [Text], rate: Int) {
+  require growers.all_distinct(grower => grower), every grower, _ in leaf { growers.has(grower) }
+  claim bill(leaf.values(), rate) == growers.sum(grower => earned(weight_in(leaf, grower), rate))
+
+  entries = leaf.entry_list()
+  prove every grower in growers {
+    earned(weight_in(leaf, grower), rate) == entries.sum(entry => paid_to(grower, entry, rate))
+  } by {
+    if entries.find_where(entry => entry.key == grower) is some(at) {
+      sum_differs_at(entries, at, entry => paid_to(grower, entry, rate), _ => 0)
+    }
+  }
+
+  prove every entry in entries {
+    earned(entry.value.units, rate) == growers.sum(grower => paid_to(grower, entry, rate))
+  } by {
+    if growers.find(entry.key) is some(at) {
+      sum_differs_at(growers, at, grower => paid_to(grower, entry, rate), _ => 0)
+    }
+  }
+
+  sum_by_rows_or_columns(
+    growers,
+    entries,
+    (grower, entry) => paid_to(grower, entry, rate),
+    grower => earned(weight_in(leaf, grower), rate),
+    entry => earned(entry.value.units, rate),
+  )
+}
+
+spec fn paid_to(grower: Str, entry: MapEntry<Text, Kg>, rate: Int) -> Int {
+  if entry.key == grower { earned(entry.value.units, rate) } else { 0 }
+}

@@ -34,9 +34,50 @@ pub type Factor = Ratio where it >= 0, "can't be negative"
 // What's left out stays as it is. A weight of 0 strikes the delivery out.
 pub data DeliveryCorrection { delivery: Id, kg: Kg? = none, grower: Id? = none, batch: Id? = none }
 
+pub spec fn Change.is_about_leaf(self) -> Bool {
+  match self {
+    :correct_center(_) | :correct_delivery(_) | :add_delivery(_) => true
+    :buyer_default(_) | :add_sale(_) | :add_cost(_) => false
+  }
+}
+
+// Whether this change should turn the deliveries `was` into `now`. None is ever dropped.
+spec fn Change.turns_all(self, was: Deliveries, now: Deliveries) -> Bool {
+  added: List<Delivery> = if self is :add_delivery(delivery) { [delivery] } else { [] }
+  now.size == was.size + added.size
+    and now.values()[was.size..] == added
+    and every at, entry in was.entry_list() {
+      now.entry_list()[at].key == entry.key
+        and @turns(entry.key, entry.value, now.entry_list()[at].value)
+    }
+}
+
+spec fn Change.turns(self, id: Str, was: Delivery, now: Delivery) -> Bool {
+  match self {
+    :correct_center(correction) => correction.turns(was, now)
+    :correct_delivery(correction) if correction.delivery == id => now == Delivery {
+      ..was,
+      kg: correction.kg else was.kg,
+      grower: correction.grower else was.grower,
+      batch: correction.batch else was.batch,
+    }
+    else => now == was
+  }
+}
+
+spec fn CenterCorrection.turns(self, was: Delivery, now: Delivery) -> Bool {
+  if not @covers(was) { return now == was }
+  now == Delivery { ..was, kg: now.kg }
+    and now.kg.units == (was.kg.units * @factor.units + 5000) / 10_000
+}
+
 // Returns the pools that the change reaches. A failure may leave it half made, so work on a copy.
 internal fn Records.apply(edit self, change: Change) -> List<Text> {
   claim identical(@pools, old @pools) and identical(@batches, old @batches)
+  claim if succeeds { change.turns_all(old @deliveries, @deliveries) }
+  claim if change.is_about_leaf() {
+    identical(@sales, old @sales) and identical(@costs, old @costs)
+  }
 
   batches: List<Text> = match change {
     :buyer_default(notice) => @record_default(notice)
@@ -93,18 +134,38 @@ fn Records.lots_in(self, notice: BuyerDefault) -> List<Sale> {
 }
 
 fn Records.correct_center(edit self, correction: CenterCorrection) -> List<Text> {
+  claim if succeeds {
+    Change.correct_center(correction).turns_all(old @deliveries, @deliveries)
+  }
+
   var batches = Set<Text>()
   for id, edit delivery in @deliveries {
+    invariant @deliveries.size == old @deliveries.size
+    invariant every at, entry in (old @deliveries).entry_list() {
+      @deliveries.entry_list()[at].key == entry.key
+        and if at < @deliveries.size - _rest.size() {
+          correction.turns(entry.value, @deliveries.entry_list()[at].value)
+        } else {
+          @deliveries.entry_list()[at].value == entry.value
+        }
+    }
+
     if not correction.covers(delivery) { continue }
 
-    scaled = delivery.kg.mul(correction.factor, :half_up) else fail Refusal.too_large(:delivery, id)
-    delivery.kg = Kg.of(scaled) else fail Refusal.too_large(:delivery, id)
+    delivery.kg =
+      multiplied(delivery.kg, correction.factor) else fail Refusal.too_large(:delivery, id)
     batches.add(delivery.batch)
   }
 
   // A misspelled center or a wrong year would otherwise pass for a correction.
   if batches.is_empty() { fail Refusal.nothing_weighed(correction.center) }
   batches.keys()
+}
+
+fn multiplied(kg: Kg, factor: Factor) -> Kg? {
+  claim if result is some(found) { found.units == (kg.units * factor.units + 5000) / 10_000 }
+
+  Kg.of(try kg.mul(factor, :half_up))
 }
 
 fn CenterCorrection.covers(self, delivery: Delivery) -> Bool {
@@ -114,6 +175,10 @@ fn CenterCorrection.covers(self, delivery: Delivery) -> Bool {
 }
 
 fn Records.correct_delivery(edit self, correction: DeliveryCorrection) -> List<Text> {
+  claim if succeeds {
+    Change.correct_delivery(correction).turns_all(old @deliveries, @deliveries)
+  }
+
   if correction.batch is some(batch) { @check_batch(batch) }
 
   edit delivery =

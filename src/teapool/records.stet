@@ -8,10 +8,12 @@ import ./season { Batch, Cost, Delivery, Id, Pool, Sale, Season }
 
 part changes
 
+pub type Deliveries = Map<Text, Delivery>
+
 pub type Records {
   pub readonly pools: Map<Text, Pool> = Map(),
   pub readonly batches: Map<Text, Batch> = Map(),
-  pub readonly deliveries: Map<Text, Delivery> = Map(),
+  pub readonly deliveries: Deliveries = Map(),
   pub readonly sales: Map<Text, Sale> = Map(),
   pub readonly costs: Map<Text, Cost> = Map(),
 }

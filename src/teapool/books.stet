@@ -4,10 +4,10 @@ import ./adjustments { Adjustment, payout, removed_earnings, total_for }
 import ./amounts { max_amount }
 import ./pools { Settlement, Totals, is_only_lighter, keeps_policy }
 import ./rates { per_shilling }
-import ./records { Change, Records, weight_toward }
+import ./records { Change, Records, are_no_heavier, weight_toward }
 import ./refusals { Refusal }
 import ./season { Delivery, Policy, Season }
-import ./tracing { is_leaf_of, totals_by_pool }
+import ./tracing { costs_by_pool, income_by_pool, is_leaf_of, totals_by_pool }
 
 part guarantee
 
@@ -23,6 +23,11 @@ pub type Book {
   claim @current.sum(each => each.totals.income)
     == @records.sales.values().sum(sale => sale.price - sale.unpaid)
   claim @current.sum(each => each.totals.costs) == @records.costs.values().sum(cost => cost.amount)
+  // Each one's part of that is up to date, and doesn't depend on the deliveries.
+  claim @current.map(each => each.totals.income)
+    == income_by_pool(@records.pools, @records.batches, @records.sales)
+  claim @current.map(each => each.totals.costs)
+    == costs_by_pool(@records.pools, @records.batches, @records.costs)
   // Each pool is settled once, and on just the leaf that each grower delivered to its batches.
   claim @current.size == @records.pools.size
   claim every at, now in @current { now.pool == @records.pools.values()[at] }
@@ -64,6 +69,10 @@ pub type PoolRevision {
   }
 
 pub fn PoolRevision.is_affected(self) -> Bool { @after.totals != @before.totals }
+
+pub spec fn PoolRevision.has_same_money(self) -> Bool {
+  @after.totals.income == @before.totals.income and @after.totals.costs == @before.totals.costs
+}
 
 // Each grower's adjustment, added up over the pools.
 pub fn Revision.by_grower(self) -> Map<Text, Int> {
@@ -115,22 +124,85 @@ pub fn Book.revise(edit self, id: Str, changes: [Change]) -> Revision fails Refu
       == season_payout(@current, grower) - season_payout(old @current, grower)
   }
 
-  if @event_ids.has(id) { fail :repeated(:event, id) }
-
-  var corrected = copy @records, traces = List<Trace>()
-  for change in changes {
-    traces.push(Trace { change, pools: corrected.apply(change) })
+  // Corrections to leaf leave every pool's income and costs alone.
+  claim if succeeds and changes.all(change => change.is_about_leaf()) {
+    every pool in result.pools { pool.has_same_money() }
   }
 
+  // A revision that only removes weight costs a grower no more than that weight earned.
+  claim if succeeds and changes.all(change => change.only_removes_weight(old @records.deliveries)) {
+    every grower: Text {
+      (old @accounts).balance_of(grower) - @accounts.balance_of(grower)
+        <= result.pools.sum(pool => removed_earnings(pool.before, pool.after, grower))
+    }
+  }
+
+  if @event_ids.has(id) { fail :repeated(:event, id) }
+
+  var corrected = copy @records
+  traces = apply_all(edit corrected, changes)
   revised = @reopen_all(totals_by_pool(corrected))
   current = revised.map(pool => pool.after)
   check_size(current)
+
+  spec is_removal = changes.all(change => change.only_removes_weight(@records.deliveries))
+  prove if changes.all(change => change.is_about_leaf()) {
+    every pool in revised { pool.has_same_money() }
+  }
+
+  prove if is_removal { changes.all(change => change.is_about_leaf()) }
+  prove every pool in revised {
+    if is_removal { is_only_lighter(pool.before, pool.after) }
+  } by {
+    tracing.lighter_records_give_less_leaf(
+      pool.after.totals.leaf, corrected, pool.before.totals.leaf, @records, pool.before.pool.id,
+    )
+  }
+
+  proof lighter_pools_cost_what_was_earned(revised)
 
   // Nothing is refused from here on.
   post_all(edit @accounts, revised)
   (@records, @current) = (corrected, current)
   @event_ids.add(id)
   Revision { traces, pools: revised }
+}
+
+fn apply_all(edit corrected: Records, changes: [Change]) -> List<Trace> {
+  spec first = old corrected.deliveries
+
+  claim identical(corrected.pools, old corrected.pools)
+    and identical(corrected.batches, old corrected.batches)
+  claim if changes.all(change => change.is_about_leaf()) {
+    identical(corrected.sales, old corrected.sales)
+      and identical(corrected.costs, old corrected.costs)
+  }
+
+  claim if succeeds and changes.all(change => change.only_removes_weight(first)) {
+    are_no_heavier(corrected.deliveries, first)
+  }
+
+  var traces = List<Trace>()
+  for change in changes {
+    invariant if changes.all(each => each.only_removes_weight(first)) {
+      are_no_heavier(corrected.deliveries, first)
+    }
+
+    spec was = corrected.deliveries
+    traces.push(Trace { change, pools: corrected.apply(change) })
+    proof records.removal_makes_none_heavier(change, first, was, corrected.deliveries)
+  }
+
+  traces
+}
+
+proof fn lighter_pools_cost_what_was_earned(revised: [PoolRevision]) {
+  claim if every pool in revised { is_only_lighter(pool.before, pool.after) } {
+    every grower: Text {
+      -gain(revised, grower)
+        <= revised.sum(pool => removed_earnings(pool.before, pool.after, grower))
+    }
+  }
 }
 
 fn Book.reopen_all(self, all_totals: [Totals]) -> List<PoolRevision> fails Refusal {

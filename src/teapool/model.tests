@@ -147,9 +147,8 @@ fn Tally.rate_leaving(self, kept: Int) -> Int {
 
 pub data Outcome { tally: Tally, rate: Int, reserve: Int, deficit: Int }
 
-pub fn Outcome.payout_to(self, grower: Str) -> Int {
-  pay_for(@tally.weights.get(grower) else 0, @rate)
-}
+pub fn Outcome.weight_of(self, grower: Str) -> Int { @tally.weights.get(grower) else 0 }
+pub fn Outcome.payout_to(self, grower: Str) -> Int { pay_for(@weight_of(grower), @rate) }
 
 fn Model.retained(self, tally: Tally) -> Int {
   max(tally.left_at(0), 0) * @first.policy.retain_percent.units / 10_000
@@ -174,9 +173,9 @@ pub fn Model.outcome(self, pool: Pool) -> Outcome {
   Outcome { tally: now, rate, reserve: max(left, 0), deficit: max(-left, 0) }
 }
 
-pub fn Model.payout_to(self, grower: Str) -> Int {
-  @now.pools.sum(pool => @outcome(pool).payout_to(grower))
-}
+pub fn Model.outcomes(self) -> List<Outcome> { @now.pools.map(pool => @outcome(pool)) }
+
+pub fn Model.payout_to(self, grower: Str) -> Int { @outcomes().sum(each => each.payout_to(grower)) }
 
 // The model keeps no running balance. It's the change since the declaration, less what's been paid.
 pub fn Model.balance_of(self, grower: Str) -> Int {

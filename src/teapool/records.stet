@@ -6,7 +6,7 @@ import ./amounts { Kg, Shillings }
 import ./refusals { Kind, Refusal }
 import ./season { Batch, Cost, Delivery, Id, Pool, Sale, Season }
 
-part changes
+part changes, removals
 
 pub type Deliveries = Map<Text, Delivery>
 

@@ -1,6 +1,6 @@
 // Runs generated seasons and events through the library, beside a plain model of its rules.
 import time
-import ./model { Model, pay_for }
+import ./model { Model, Outcome, pay_for }
 
 type Grower = ann | ben | cal
 type Buyer = coast | nile
@@ -235,28 +235,32 @@ test "every revision and payment run agrees with the model" (world: World, event
   }
 }
 
+fn Trial.would_accept(self, step: Step) -> Bool {
+  var plain = Model(@plain.now)
+  plain.revise([step.change(@plain.now, "unused")])
+}
+
+fn earned_by_removed(before: Outcome, after: Outcome, grower: Str) -> Int {
+  before.payout_to(grower) - pay_for(after.weight_of(grower), before.rate)
+}
+
 test "whatever came before, nobody loses more than their removed weight earned" (
   world: World,
   steps: List<Step>,
-  center: Center,
-  delivery: u8?,
-  kept: WholePercent,
+  deliveries: Few<(u8, WholePercent)>,
+  centers: Few<(Center, Period, TenThousandths)>,
 ) {
   var trial = Trial(world)
   for step in steps { _ = trial.revise([step]) }
 
-  removal: Step = if delivery is some(at) {
-    :lighten(at, kept)
-  } else {
-    :shrink(center, Period {}, 10_000 - kept * 100)
-  }
-
-  revision = trial.revise([removal]) else panic("every center has a delivery")
+  before = trial.plain.outcomes()
+  removals = deliveries.map(((at, kept)) => Step.lighten(at, kept))
+    + centers.map(((center, period, lost)) => Step.shrink(center, period, lost))
+  revision =
+    trial.revise(removals.filter(step => trial.would_accept(step))) else panic("each is sound")
+  after = trial.plain.outcomes()
   for grower in Grower.all {
-    it_earned = revision.pools.sum(
-      pool => pool.before.payout_to(grower.name)
-        - pay_for(pool.after.kg_of(grower.name).units, pool.before.rate.units)
-    )
+    it_earned = [0, 1].sum(at => earned_by_removed(before[at], after[at], grower.name))
     expect (revision.by_grower().get(grower.name) else 0) >= -it_earned
   }
 }

@@ -3,10 +3,10 @@
 import decimal
 import ./amounts { Kg, Shillings }
 import ./pools { Totals }
-import ./records { Records, weight_toward }
+import ./records { Records, are_no_heavier, weight_toward }
 import ./refusals { Kind, Refusal }
 import ./season { Batch, Cost, Delivery, Pool, Sale }
-import ./weighing { Leaf, weight_in }
+import ./weighing { Leaf, nobody_has_more, weight_in }
 
 type Pools = Map<Text, Pool>
 type Batches = Map<Text, Batch>
@@ -17,6 +17,22 @@ type Stake { pool: Text, weight: Int }
 // Whether each grower's weight in a pool is just what their deliveries to it add up to.
 pub spec fn is_leaf_of(leaf: Leaf, pool: Str, records: Records) -> Bool {
   every grower: Text { weight_in(leaf, grower) == records.delivered(pool, grower) }
+}
+
+pub proof fn lighter_records_give_less_leaf(
+  light: Leaf,
+  now: Records,
+  heavy: Leaf,
+  first: Records,
+  pool: Text,
+) {
+  require are_no_heavier(now.deliveries, first.deliveries), identical(now.batches, first.batches)
+  require is_leaf_of(light, pool, now), is_leaf_of(heavy, pool, first)
+  claim nobody_has_more(light, heavy)
+
+  prove every grower: Text { weight_in(light, grower) <= weight_in(heavy, grower) } by {
+    records.lighter_deliveries_add_up_to_less(now, first, pool, grower)
+  }
 }
 
 pub fn totals_by_pool(records: Records) -> List<Totals> {
@@ -35,6 +51,13 @@ pub fn totals_by_pool(records: Records) -> List<Totals> {
     every at, totals in result {
       is_leaf_of(totals.leaf, records.pools.values()[at].id, records)
     }
+  }
+
+  claim if succeeds {
+    result.map(totals => totals.income)
+        == income_by_pool(records.pools, records.batches, records.sales)
+      and result.map(totals => totals.costs)
+        == costs_by_pool(records.pools, records.batches, records.costs)
   }
 
   leaf = leaf_by_pool(records)
@@ -70,7 +93,11 @@ fn leaf_by_pool(records: Records) -> List<Leaf> {
   by_pool.values()
 }
 
-fn income_by_pool(all_pools: Pools, batches: Batches, sales: Map<Text, Sale>) -> List<Shillings> {
+pub fn income_by_pool(
+  all_pools: Pools,
+  batches: Batches,
+  sales: Map<Text, Sale>,
+) -> List<Shillings> {
   claim if succeeds { result.size == all_pools.size }
   claim if succeeds {
     result.sum() == sales.values().sum(sale => sale.price - sale.unpaid)
@@ -85,7 +112,11 @@ fn income_by_pool(all_pools: Pools, batches: Batches, sales: Map<Text, Sale>) ->
   by_pool.values()
 }
 
-fn costs_by_pool(all_pools: Pools, batches: Batches, costs: Map<Text, Cost>) -> List<Shillings> {
+pub fn costs_by_pool(
+  all_pools: Pools,
+  batches: Batches,
+  costs: Map<Text, Cost>,
+) -> List<Shillings> {
   claim if succeeds { result.size == all_pools.size }
   claim if succeeds { result.sum() == costs.values().sum(cost => cost.amount) }
 

@@ -1,6 +1,15 @@
 # Notes
 
 ## Open questions for the owner
+- **When weight moves to another grower, who pays for the rounding?** Payouts are rounded up, so the
+  same leaf can cost a shilling more in other hands. A pool that's at its draw limit, or that's
+  paying out a rise, then cuts its rate. In the example after R1, moving 0.3 kg of D1 to a new
+  grower cuts 38.00 to 37.99. So achieng loses 17 shillings: 11 for the weight, which is what it
+  earned, and 6 for the cut, which costs baraka 4 too. **If rule 3 is meant to cover her whole loss,
+  this breaks it.** Assumed that it covers the charge for the weight, and that a cut for everyone is
+  apart from that, within rule 8. To hold the rate, the reserve would have to pass the policy's
+  limit by less than a shilling for each reweighed grower, against rule 4. To spare her alone, a
+  pool would need more than one rate.
 - **May an overpayment be taken out of a later monthly advance?** Assumed not, since the advance is
   guaranteed. It comes only out of later final shares, so a grower who gets none keeps owing it.
 - **Is there one reserve, or one for each pool?** Assumed one for each, so that a default in one
@@ -22,6 +31,8 @@
 6. My adjustment is exactly the change in my payout. It reaches my next payments once, with no
    shilling lost, and never cuts into an advance.
 7. A revision or a payment run that's refused changes nothing.
+8. Weight that only moves among a pool's growers costs me, through the rate, at most a cent on each
+   of my kilograms, rounded up, and a shilling for each reweighed grower after the first two.
 
 ## Other rules that a user would notice
 - Advances are taken to have been paid in full, at the pool's one rate, on the recorded weight. So

@@ -2,12 +2,15 @@
 import ./accounts { Accounts, Payment, Payslip, settled_for }
 import ./adjustments { Adjustment, payout, removed_earnings, total_for }
 import ./amounts { max_amount }
-import ./pools { Settlement, Totals, is_only_lighter, keeps_policy }
+import ./pools {
+  Settlement, Totals, has_ample_leaf, is_no_heavier, is_only_lighter, keeps_policy, rounding_limit,
+}
 import ./rates { per_shilling }
 import ./records { Change, Records, are_no_heavier, weight_toward }
 import ./refusals { Refusal }
 import ./season { Delivery, Policy, Season }
 import ./tracing { costs_by_pool, income_by_pool, is_leaf_of, totals_by_pool }
+import ./weighing { total_weight }
 
 part guarantee
 
@@ -67,11 +70,29 @@ pub type PoolRevision {
       -total_for(@adjustments, grower) <= removed_earnings(@before, @after, grower)
     }
   }
+  // If some of it goes to other growers, rounding may cut the rate, but only by this much.
+  claim if is_no_heavier(@before, @after) {
+    every grower: Text {
+      -total_for(@adjustments, grower)
+        <= removed_earnings(@before, @after, grower) + rounding_limit(@before, @after, grower)
+    }
+  }
+  claim if is_no_heavier(@before, @after) and has_ample_leaf(@after) {
+    @after.rate.units >= @before.rate.units - 1
+  }
 
 pub fn PoolRevision.is_affected(self) -> Bool { @after.totals != @before.totals }
 
 pub spec fn PoolRevision.has_same_money(self) -> Bool {
   @after.totals.income == @before.totals.income and @after.totals.costs == @before.totals.costs
+}
+
+pub spec fn PoolRevision.weighs_no_more(self) -> Bool {
+  total_weight(@after.totals.leaf.values()) <= total_weight(@before.totals.leaf.values())
+}
+
+pub spec fn PoolRevision.most_lost_in_move(self, grower: Str) -> Int {
+  removed_earnings(@before, @after, grower) + rounding_limit(@before, @after, grower)
 }
 
 // Each grower's adjustment, added up over the pools.
@@ -137,6 +158,16 @@ pub fn Book.revise(edit self, id: Str, changes: [Change]) -> Revision fails Refu
     }
   }
 
+  // One that gives some or all of it to others in the same pool adds only a cut for rounding.
+  claim if succeeds
+      and changes.all(change => change.is_about_leaf())
+      and result.pools.all(pool => pool.weighs_no_more()) {
+    every grower: Text {
+      (old @accounts).balance_of(grower) - @accounts.balance_of(grower)
+        <= result.pools.sum(pool => pool.most_lost_in_move(grower))
+    }
+  }
+
   if @event_ids.has(id) { fail :repeated(:event, id) }
 
   var corrected = copy @records
@@ -159,7 +190,7 @@ pub fn Book.revise(edit self, id: Str, changes: [Change]) -> Revision fails Refu
     )
   }
 
-  proof lighter_pools_cost_what_was_earned(revised)
+  proof limits_add_up(revised)
 
   // Nothing is refused from here on.
   post_all(edit @accounts, revised)
@@ -196,7 +227,13 @@ fn apply_all(edit corrected: Records, changes: [Change]) -> List<Trace> {
   traces
 }
 
-proof fn lighter_pools_cost_what_was_earned(revised: [PoolRevision]) {
+proof fn limits_add_up(revised: [PoolRevision]) {
+  claim if every pool in revised { pool.has_same_money() and pool.weighs_no_more() } {
+    every grower: Text {
+      -gain(revised, grower) <= revised.sum(pool => pool.most_lost_in_move(grower))
+    }
+  }
+
   claim if every pool in revised { is_only_lighter(pool.before, pool.after) } {
     every grower: Text {
       -gain(revised, grower)
@@ -245,6 +282,8 @@ fn reopen(declared: Settlement, before: Settlement, policy: Policy, totals: Tota
 
   proof pools.revisions_make_no_idle_cut(declared, policy, before, after)
   proof pools.less_leaf_keeps_rate(before, after)
+  proof pools.ample_leaf_loses_a_cent_at_most(before, after)
+  proof pools.moved_leaf_costs_only_rounding(before, after)
   PoolRevision { before, after, adjustments: adjustments.between(before, after) }
 }
 

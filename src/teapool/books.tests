@@ -51,6 +51,32 @@ test "weight that's struck out after a cut costs no more in all than it was decl
   expect book.accounts.balance_of("achieng") == -600 * 54
 }
 
+// A delivery like achieng's D1, by another grower.
+fn late_delivery(grower: Text, kg: Kg) -> Change {
+  :add_delivery(Delivery { ..sample_season().deliveries[0], id: grower, grower, kg })
+}
+
+// Holding 38.00 would cost 38,001, which is a shilling past the draw limit. See NOTES.md.
+test "at the draw limit, weight that goes to another grower can cut the rate by a cent" {
+  var book = Book.declare(sample_season())
+  _ = book.revise("R1", [default_by("Coast Traders", 10_000)])
+  revision = book.revise("R2", [reweigh("D1", 599.7), late_delivery("dalia", 0.3)])
+  expect book.summary() == "37.99 with 6009 in reserve, 36.00 with 9000 in reserve"
+  expect revision.pools[0].adjustments.map(
+    each => "{each.grower}: {each.for_weight}, {each.for_rate}"
+  ) == ["achieng: -11, -6", "baraka: 0, -4", "dalia: 12, 0"]
+
+  _ = book.revise("R3", [reweigh("D1", 600), reweigh("dalia", 0)])
+  expect book.summary() == "38.00 with 6000 in reserve, 36.00 with 9000 in reserve"
+}
+
+test "short of the draw limit, the reserve pays for the rounding of weight that moves" {
+  var book = Book.declare(sample_season())
+  revision = book.revise("R1", [reweigh("D1", 599.7), late_delivery("dalia", 0.3)])
+  expect book.summary() == "54.00 with 9999 in reserve, 36.00 with 9000 in reserve"
+  expect revision.by_grower() == Map.of_pairs([("achieng", -16), ("dalia", 17)])
+}
+
 test "a refused revision changes nothing, and an accepted one can't be repeated" {
   var book = Book.declare(sample_season())
   expect book.revise("R1", [reweigh("D1", 0), reweigh("x", 0)]) fails :unknown(:delivery, "x")

@@ -2,9 +2,9 @@
 import ./amounts { Kg, Percent, Rate, Shillings, max_amount, percent_of }
 import ./rates { best_rate, bill, bill_within, can_pay, earned, earnings, per_shilling }
 import ./season { Policy, Pool }
-import ./weighing { Leaf, nobody_has_more, weight_in }
+import ./weighing { Leaf, nobody_has_more, reweighed_count, total_weight, weight_in }
 
-part less_leaf
+part less_leaf, moved_leaf
 
 // All that the records say about one pool.
 pub data Totals { income: Shillings, costs: Shillings, leaf: Leaf }

@@ -50,6 +50,7 @@ type Step =
   | shrink(Center, Period, lost: TenThousandths)
   | swell(Center, Period, gained: TenThousandths)
   | lighten(delivery: u8, kept: WholePercent)
+  | subtract(delivery: u8, Hundredths)
   | move(delivery: u8, weight: Hundredths?, Grower?, Run?)
   | deliver(Leaf)
   | sell(Lot)
@@ -153,6 +154,11 @@ fn Step.change(self, given: Season, id: Text) -> Change {
         delivery: delivery.id,
         kg: delivery.kg.mul_div(kept, 100, :down),
       })
+    }
+    :subtract(at, weight) => {
+      delivery = deliveries[at % deliveries.size]
+      kg = Weight.units(max(delivery.kg.units - weight, 0))
+      :correct_delivery(DeliveryCorrection { delivery: delivery.id, kg })
     }
     :move(at, weight, grower, run) => :correct_delivery(DeliveryCorrection {
       delivery: deliveries[at % deliveries.size].id,
@@ -262,6 +268,40 @@ test "whatever came before, nobody loses more than their removed weight earned" 
   for grower in Grower.all {
     it_earned = [0, 1].sum(at => earned_by_removed(before[at], after[at], grower.name))
     expect (revision.by_grower().get(grower.name) else 0) >= -it_earned
+  }
+}
+
+// Part of a delivery, which goes to some grower in the same batch.
+data Gift { delivery: u8, weight: Hundredths, to: Grower }
+
+fn Gift.steps(self, given: Season) -> List<Step> {
+  from = given.deliveries[@delivery % given.deliveries.size]
+  run = Run.from_name(from.batch) else panic("each batch is a run")
+  weight = @weight % (from.kg.units + 1)
+  [
+    :subtract(@delivery, weight),
+    :deliver(Leaf { grower: @to, center: :hill, day: :later, run, weight }),
+  ]
+}
+
+test "weight that goes to another grower costs what it earned, and at most a cent a kilogram more" (
+  world: World,
+  steps: List<Step>,
+  gifts: List<Gift>,
+) {
+  var trial = Trial(world)
+  for step in steps { _ = trial.revise([step]) }
+
+  for gift in gifts {
+    before = trial.plain.outcomes()
+    revision = trial.revise(gift.steps(trial.plain.now)) else panic("a gift is sound")
+    for at, after in trial.plain.outcomes() {
+      expect after.tally.weights.values().sum() == before[at].tally.weights.values().sum()
+      for each in revision.pools[at].adjustments {
+        a_cent = pay_for(after.weight_of(each.grower), 1)
+        expect -each.amount <= earned_by_removed(before[at], after, each.grower) + a_cent
+      }
+    }
   }
 }
 

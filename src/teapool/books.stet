@@ -6,7 +6,7 @@ import ./pools {
   Settlement, Totals, has_ample_leaf, is_no_heavier, is_only_lighter, keeps_policy, rounding_limit,
 }
 import ./rates { per_shilling }
-import ./records { Change, Records, are_no_heavier, weight_toward }
+import ./records { Change, Records, are_no_heavier, keeps_ids, weight_toward }
 import ./refusals { Refusal }
 import ./season { Delivery, Policy, Season }
 import ./tracing { costs_by_pool, income_by_pool, is_leaf_of, totals_by_pool }
@@ -35,6 +35,8 @@ pub type Book {
   claim @current.size == @records.pools.size
   claim every at, now in @current { now.pool == @records.pools.values()[at] }
   claim every now in @current { is_leaf_of(now.totals.leaf, now.pool.id, @records) }
+  // A delivery never leaves the records.
+  claim every method { keeps_ids(old @records.deliveries, @records.deliveries) }
   // However many revisions there have been, the draw limit is measured from this book's own
   // declaration and policy, which nothing changes.
   claim @current.size == @declared.size
@@ -97,9 +99,20 @@ pub spec fn PoolRevision.most_lost_in_move(self, grower: Str) -> Int {
 
 // Each grower's adjustment, added up over the pools.
 pub fn Revision.by_grower(self) -> Map<Text, Int> {
+  claim every grower: Text { (result.get(grower) else 0) == gain(@pools, grower) }
+
   var amounts = Map<Text, Int>()
-  for pool in @pools {
-    for entry in pool.adjustments { amounts.get_or_insert(entry.grower, 0) += entry.amount }
+  for done, pool in @pools {
+    invariant every grower: Text { (amounts.get(grower) else 0) == gain(@pools[..done], grower) }
+
+    for at, entry in pool.adjustments {
+      invariant every grower: Text {
+        (amounts.get(grower) else 0)
+          == gain(@pools[..done], grower) + total_for(pool.adjustments[..at], grower)
+      }
+
+      amounts.get_or_insert(entry.grower, 0) += entry.amount
+    }
   }
 
   amounts
@@ -202,6 +215,7 @@ pub fn Book.revise(edit self, id: Str, changes: [Change]) -> Revision fails Refu
 fn apply_all(edit corrected: Records, changes: [Change]) -> List<Trace> {
   spec first = old corrected.deliveries
 
+  claim if succeeds { keeps_ids(first, corrected.deliveries) }
   claim identical(corrected.pools, old corrected.pools)
     and identical(corrected.batches, old corrected.batches)
   claim if changes.all(change => change.is_about_leaf()) {
@@ -215,6 +229,7 @@ fn apply_all(edit corrected: Records, changes: [Change]) -> List<Trace> {
 
   var traces = List<Trace>()
   for change in changes {
+    invariant keeps_ids(first, corrected.deliveries)
     invariant if changes.all(each => each.only_removes_weight(first)) {
       are_no_heavier(corrected.deliveries, first)
     }
@@ -316,6 +331,7 @@ fn check_size(settlements: [Settlement]) fails Refusal {
 // revision, `id` has to be new.
 pub fn Book.pay(edit self, id: Str, payments: [Payment]) -> List<Payslip> fails Refusal {
   claim fails == (old @event_ids).has(id) and @event_ids.has(id)
+  claim identical(@records, old @records) and identical(@current, old @current)
   claim if succeeds {
     result.size == payments.size and every at, slip in result { slip.paid >= payments[at].advance }
   }

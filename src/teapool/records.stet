@@ -31,6 +31,11 @@ pub spec fn Records.are_those_of(self, given: Season) -> Bool {
     and @costs.values() == given.costs
 }
 
+pub spec fn keeps_ids(was: Deliveries, now: Deliveries) -> Bool {
+  was.size <= now.size
+    and every at, entry in was.entry_list() { now.entry_list()[at].key == entry.key }
+}
+
 // All the leaf that a grower has on record in a pool's batches, in a weight's units.
 pub spec fn Records.delivered(self, pool: Str, grower: Str) -> Int {
   @deliveries.values().sum(delivery => weight_toward(delivery, @batches, pool, grower))

@@ -229,11 +229,6 @@ fn apply_all(edit corrected: Records, changes: [Change]) -> List<Trace> {
 
   var traces = List<Trace>()
   for change in changes {
-    invariant keeps_ids(first, corrected.deliveries)
-    invariant if changes.all(each => each.only_removes_weight(first)) {
-      are_no_heavier(corrected.deliveries, first)
-    }
-
     spec was = corrected.deliveries
     traces.push(Trace { change, pools: corrected.apply(change) })
     proof records.removal_makes_none_heavier(change, first, was, corrected.deliveries)

@@ -40,12 +40,6 @@ pub proof fn every_delivery_earns_its_advance(book: Book, grower: Text) {
     now => advances_from(now, book.records, grower),
     now => per_shilling * payout(now, grower),
   )
-  sum_scaled(
-    book.current,
-    per_shilling,
-    now => payout(now, grower),
-    now => per_shilling * payout(now, grower),
-  )
 }
 
 // What a delivery guarantees a grower, in ten-thousandths of a shilling.

@@ -43,6 +43,8 @@ pub proof fn less_leaf_keeps_rate(before: Settlement, after: Settlement) {
 
   if is_only_lighter(before, after) {
     weighing.less_leaf_costs_less(after.totals.leaf, before.totals.leaf, before.rate.units)
+
+    // The old rate costs no more than it did, and nor would a cent more on any lower one.
     bill_grows(after.totals.leaf.values(), after.rate.units + 1, before.rate.units)
   }
 }

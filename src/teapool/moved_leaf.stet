@@ -47,7 +47,8 @@ proof fn grower_loses_only_rounding(before: Settlement, after: Settlement, growe
 
   if after.rate < before.rate and weight > 0 {
     weights = after.totals.leaf.values()
-    prove weights.has(after.kg_of(grower))
+
+    // All but the last cent of the cut saved less than the rounding added.
     prove bill(weights, after.rate.units + 1) > before.payouts
     weighing.moved_leaf_costs_little_more(after.totals.leaf, before.totals.leaf, before.rate.units)
     one_loses_no_more_than_all(
@@ -56,8 +57,6 @@ proof fn grower_loses_only_rounding(before: Settlement, after: Settlement, growe
       after.rate.units + 1,
       before.rate.units,
     )
-    prove earned(weight, after.rate.units + 1)
-      <= earned(weight, after.rate.units) + earned(weight, 1)
   }
 }
 
@@ -74,7 +73,6 @@ pub proof fn ample_leaf_loses_a_cent_at_most(before: Settlement, after: Settleme
     (now, was) = (after.totals.leaf.values(), before.totals.leaf.values())
     bill_is_near_value(now, after.rate.units + 1)
     bill_is_near_value(was, before.rate.units)
-    prove now.any(kg => kg > 0)
     prove total_weight(now) * (after.rate.units + 2) <= total_weight(was) * before.rate.units
   }
 }
@@ -82,8 +80,6 @@ pub proof fn ample_leaf_loses_a_cent_at_most(before: Settlement, after: Settleme
 proof fn one_loses_no_more_than_all(weights: [Kg], kg: Kg, low: Int, high: Int) {
   require weights.has(kg), 0 <= low <= high
   claim earned(kg.units, high) - earned(kg.units, low) <= bill(weights, high) - bill(weights, low)
-
-  if weights.find(kg) is some(at) { bill_grows(weights.without(at), low, high) }
 }
 
 proof fn bill_is_near_value(weights: [Kg], rate: Int) {

@@ -36,15 +36,6 @@ pub proof fn removal_makes_none_heavier(
   claim if change.only_removes_weight(first) and are_no_heavier(was, first) {
     are_no_heavier(now, first)
   }
-
-  if change.only_removes_weight(first) and are_no_heavier(was, first) {
-    prove every at in 0..now.size {
-      is_no_heavier(now.entry_list()[at], first.entry_list()[at])
-    } by {
-      prove is_no_heavier(was.entry_list()[at], first.entry_list()[at])
-      prove first.get(first.entry_list()[at].key) == first.entry_list()[at].value
-    }
-  }
 }
 
 pub proof fn lighter_deliveries_add_up_to_less(
@@ -55,10 +46,4 @@ pub proof fn lighter_deliveries_add_up_to_less(
 ) {
   require are_no_heavier(now.deliveries, first.deliveries), identical(now.batches, first.batches)
   claim now.delivered(pool, grower) <= first.delivered(pool, grower)
-
-  (light, heavy) = (now.deliveries.values(), first.deliveries.values())
-  prove every at in 0..light.size {
-    weight_toward(light[at], first.batches, pool, grower)
-      <= weight_toward(heavy[at], first.batches, pool, grower)
-  }
 }

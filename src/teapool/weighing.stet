@@ -43,10 +43,8 @@ pub proof fn moved_leaf_costs_little_more(now: Leaf, was: Leaf, rate: Int) {
   bill_by_grower(now, growers, rate)
   bill_by_grower(was, growers, rate)
   weight_by_grower(now, growers)
-  weight_by_grower(was, growers)
+  weight_by_grower(was, growers)  // Both bills and both weights are now sums over one list.
   rounding_adds_up(now, was, growers, rate)
-  prove growers.sum(grower => weight_in(now, grower)) * rate
-    <= growers.sum(grower => weight_in(was, grower)) * rate
 }
 
 proof fn rounding_adds_up(now: Leaf, was: Leaf, growers: [Text], rate: Int) {
@@ -88,21 +86,6 @@ proof fn bill_by_grower(leaf: Leaf, growers: [Text], rate: Int) {
   claim bill(leaf.values(), rate) == growers.sum(grower => earned(weight_in(leaf, grower), rate))
 
   entries = leaf.entry_list()
-  prove every grower in growers {
-    earned(weight_in(leaf, grower), rate) == entries.sum(entry => paid_to(grower, entry, rate))
-  } by {
-    if entries.find_where(entry => entry.key == grower) is some(at) {
-      sum_differs_at(entries, at, entry => paid_to(grower, entry, rate), _ => 0)
-    }
-  }
-
-  prove every entry in entries {
-    earned(entry.value.units, rate) == growers.sum(grower => paid_to(grower, entry, rate))
-  } by {
-    if growers.find(entry.key) is some(at) {
-      sum_differs_at(growers, at, grower => paid_to(grower, entry, rate), _ => 0)
-    }
-  }
 
   sum_by_rows_or_columns(
     growers,

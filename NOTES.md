@@ -46,7 +46,8 @@
 - Removing weight doesn't change a pool's income, so that money goes back into the pool, and usually
   raises the rate on all remaining leaf, the corrected grower's included.
 - A grower's changes within one pool and one revision are netted. Leaf that moves to another grower
-  or pool counts as added there, which can lower that pool's rate for everyone in it.
+  or pool counts as added there. In another pool it can lower the rate for everyone, and in the same
+  one only by rounding (rule 8).
 - A pool with no leaf keeps its income in its reserve. A revision shows its rate as the advance.
 - Undoing a change restores every payout. With a `declared_rate` and very little leaf, the rate may
   come back some cents higher, where that pays everyone the same shillings.

@@ -72,25 +72,43 @@ A payment has a `grower`, an `advance`? and a `final_share`?.
 
 Proved, for every call that returns:
 
-- In each pool, payouts + costs + reserve movement = income + deficit. The pools' incomes add up to
-  what buyers paid, and their costs to what was spent.
-- No grower's payout is below their weight times the guaranteed advance.
-- Removed weight is charged at just the shillings that it added to the grower's payout. Unless the
-  rate is cut, they lose no more than that. And lighter weights in a pool, with the same income and
-  costs, never cut its rate while it has any leaf.
-- A reserve is never overdrawn, and a deficit appears only with the reserve empty and the rate at
-  the advance. Measured from the declaration that it's given, a pool's revision passes the draw
-  limit only for the guarantee, and cuts its growers' rate no further than that limit demands.
-- A pool whose income, costs and leaf are unchanged keeps its rate and its reserve.
-- A revision moves a grower's balance by exactly the change in their payout, and a payment run by
-  exactly what's on their payslips. No payslip pays less than its advance.
-- A refused revision or payment run leaves the book as it was, and a repeated id is refused.
+- **The money.** In each pool, payouts + costs + reserve movement = income + deficit. The pools'
+  incomes add up to what buyers paid, and their costs to what was spent. Changes to leaf leave each
+  pool's income and costs alone.
+- **The leaf.** A book starts with just the records that it was given, and never drops a delivery. A
+  grower's weight in a pool is the sum of their recorded deliveries to its batches.
+- **The guarantee.** No grower's payout is below their weight times the guaranteed advance, in one
+  pool or over all of their deliveries.
+- **Removed weight** is charged at just the shillings that it added to the grower's payout. If a
+  revision only removes weight, by factors up to 1 or by lower weights, no grower's balance falls by
+  more than that, and no pool's rate is cut while it has any leaf.
+- **Moved weight can cost a little more than it earned.** If some goes to other growers in the pool,
+  rounding their payouts up may cut the rate ([NOTES.md](NOTES.md) has an example). While the pool
+  has no less money and no more leaf, that cut costs a grower at most a cent a kilogram, rounded up,
+  and a shilling for each reweighed grower after the first two. If the growers on its records
+  average 100 kg or more, the cut is never more than a cent.
+- **The reserve** is never overdrawn, and a deficit appears only with the reserve empty and the rate
+  at the advance. A book's declaration and policy never change. Measured from those, after any
+  number of revisions, a pool is past its draw limit only for the guarantee, and its growers' rate
+  is cut no further than that limit demands. The reserve never pays for a rate above the declared
+  one.
+- **A pool whose income, costs and leaf are unchanged** keeps its rate and its reserve.
+- **Balances.** A revision moves a grower's balance by exactly the change in their payout, and a
+  payment run by exactly what's on their payslips. No payslip pays less than its advance.
+- **A refused revision or payment run** leaves the book as it was, and a repeated id is refused.
 
-Only tested: that sound input is accepted; what each change does to the records; which pool and
-grower each sale, cost and delivery counts toward, and so that a weight correction leaves income and
-costs alone; that later revisions start from the first declaration; the amount retained and the size
-of a rise; and reading and printing. The tests include generated seasons beside a plain model, and a
-season of a million deliveries, which takes about two seconds and 850 MB with three revisions. Each
-revision goes through all the records, so put many corrections in one.
+Only tested:
+
+- that sound input is accepted, and that a revision makes all of its changes, in order;
+- which deliveries a center's correction covers, and what changes do to the sales and costs;
+- which pools each sale and cost counts toward, and so that a change leaves alone the pools that
+  aren't in its trace;
+- the rate that the policy declares, and that a book holds back by its own `recover_percent`;
+- reading and printing.
+
+The tests run generated seasons, revisions and payment runs beside a plain model, which keeps its
+own records. They also run a season of a million deliveries, which takes about two seconds and
+850 MB with three revisions. Each revision goes through all the records, so put many corrections in
+one.
 
 Ranges, ids and references between records are checked at run time, as they come in.

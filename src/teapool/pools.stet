@@ -55,6 +55,7 @@ pub fn Settlement.payout_to(self, grower: Str) -> Int {
 
 // The part of that payout which the monthly advances guarantee. The rest is the final share.
 pub fn Settlement.advance_to(self, grower: Str) -> Int {
+  claim result == earned(@kg_of(grower).units, @pool.advance_rate.units)
   claim result <= earned(@kg_of(grower).units, @rate.units)
 
   Int(earnings(@kg_of(grower), @pool.advance_rate))

@@ -1,5 +1,5 @@
 import ./records { BuyerDefault, DeliveryCorrection }
-import ./amounts { Kg, Shillings }
+import ./amounts { Kg, Rate, Shillings }
 import ./samples { sample_season }
 
 fn default_by(buyer: Text, paid: Shillings) -> Change {
@@ -75,6 +75,28 @@ test "short of the draw limit, the reserve pays for the rounding of weight that 
   revision = book.revise("R1", [reweigh("D1", 599.7), late_delivery("dalia", 0.3)])
   expect book.summary() == "54.00 with 9999 in reserve, 36.00 with 9000 in reserve"
   expect revision.by_grower() == Map.of_pairs([("achieng", -16), ("dalia", 17)])
+}
+
+// Declares the sample with all of the standard pool's leaf under a fine batch, and corrects that.
+fn refiled(declared_rate: Rate?) -> Book {
+  var misfiled = sample_season()
+  misfiled.pools[1].declared_rate = declared_rate
+  for edit delivery in misfiled.deliveries { delivery.batch = "B1" }
+
+  var book = Book.declare(misfiled)
+  _ = book.revise("R1", [
+    :correct_delivery(DeliveryCorrection { delivery: "D3", batch: "B3" }),
+    :correct_delivery(DeliveryCorrection { delivery: "D4", batch: "B3" }),
+  ])
+  book
+}
+
+test "a pool that was declared with no leaf pays its final share once the leaf is found" {
+  expect refiled(none).summary() == "54.00 with 10000 in reserve, 36.00 with 9000 in reserve"
+  expect refiled(30).summary() == "54.00 with 10000 in reserve, 30.00 with 21000 in reserve"
+
+  // Of what the policy retains, it still draws only half.
+  expect refiled(40).summary() == "54.00 with 10000 in reserve, 38.00 with 5000 in reserve"
 }
 
 test "a refused revision changes nothing, and an accepted one can't be repeated" {

@@ -305,6 +305,34 @@ test "weight that goes to another grower costs what it earned, and at most a cen
   }
 }
 
+// These two compare a pair of books, so they don't rest on the model's reading of the reserve
+// policy.
+test "where the policy sets the rate, leaf that's recorded late earns as if it had been on time" (
+  world: World,
+) {
+  given = World { ..world, fine_share: none }.season()
+  struck_out =
+    given.deliveries.map(delivery => Delivery { ..delivery, id: "old {delivery.id}", kg: 0 })
+  var late = Book.declare(Season { ..given, deliveries: each(struck_out, []) })
+  _ = late.revise("found", given.deliveries.map(delivery => Change.add_delivery(delivery)))
+  expect late.current == Book.declare(given).current
+}
+
+test "a rate that was declared on no leaf is paid as far as the policy's own would be" (
+  world: World,
+  share: Cents,
+) {
+  given = World { ..world, fine_share: none }.season()
+  declared_rate = PerKg.units(world.fine.advance + share)
+  var leafless = Season { ..given, deliveries: [] }
+  leafless.pools[0].declared_rate = declared_rate
+
+  var late = Book.declare(leafless)
+  _ = late.revise("found", given.deliveries.map(delivery => Change.add_delivery(delivery)))
+  by_policy = Book.declare(given).current[0].rate
+  expect min(declared_rate, by_policy) <= late.current[0].rate <= declared_rate
+}
+
 test "undoing a default and a correction leaves nobody owed or owing" (
   world: World,
   buyer: Buyer,

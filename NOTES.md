@@ -49,6 +49,8 @@
   or pool counts as added there. In another pool it can lower the rate for everyone, and in the same
   one only by rounding (rule 8).
 - A pool with no leaf keeps its income in its reserve. A revision shows its rate as the advance.
+- If a pool is declared with no leaf, only `retain_percent` of that income counts as the reserve's.
+  The rest pays leaf that's recorded later, at the `declared_rate` or else the policy's.
 - Undoing a change restores every payout. With a `declared_rate` and very little leaf, the rate may
   come back some cents higher, where that pays everyone the same shillings.
 - When a sum is split, odd shillings go to the largest remainders, and on a tie to the earlier part.

@@ -62,7 +62,8 @@ A payment has a `grower`, an `advance`? and a `final_share`?.
    that the rest pays. A grower gets weight times rate, rounded up. The reserve takes what's left.
 3. **Revising.** To hold the declared rate, all revisions together may draw `draw_percent` of what
    the declaration left in the reserve above its minimum. Past that, the rate falls. A gain restores
-   the rate, then the reserve, and then raises the rate.
+   the rate, then the reserve, and then raises the rate. If a pool was declared with no leaf, its
+   growers' share only waits in the reserve, and paying it out later isn't a draw.
 4. **The guarantee.** The rate stops at the advance. If that takes more than the whole reserve, the
    rest is shown as a deficit.
 5. **Carrying.** A credit goes out with the grower's next payment. A debt takes up to

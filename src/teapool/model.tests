@@ -161,11 +161,18 @@ fn Model.declared_rate(self, pool: Pool, first: Tally) -> Int {
 pub fn Model.outcome(self, pool: Pool) -> Outcome {
   (first, now) = (Tally(@first, pool.id), Tally(@now, pool.id))
   declared = @declared_rate(pool, first)
-  put_by = max(first.left_at(declared), -pool.reserve)
+  left_over = max(first.left_at(declared), -pool.reserve)
+  put_by = if first.weights.values().sum() > 0 {
+    left_over
+  } else {
+    min(left_over, @retained(first))
+  }
+
   spare = max(pool.reserve + put_by - pool.minimum_reserve, 0)
   allowance = spare * @first.policy.draw_percent.units / 10_000
 
   var rate = now.rate_leaving(max(put_by, @retained(now)))
+  if pool.declared_rate is not none { rate = min(rate, now.rate_leaving(left_over)) }
   if rate < declared { rate = min(declared, now.rate_leaving(put_by - allowance)) }
   rate = max(rate, pool.advance_rate.units)
 

@@ -99,15 +99,30 @@ pub spec fn keeps_policy(now: Settlement, declared: Settlement, policy: Policy) 
   now.pool == declared.pool and is_draw_allowed and not is_cut_too_deep and is_rise_funded
 }
 
-// Whether a season's reserve movement is within the draw limit of the one that was declared.
+// What a declaration gave the reserve to keep. If the pool had no leaf, the growers' share went
+// there too, but only to wait for their deliveries.
+spec fn set_aside(declared: Settlement, policy: Policy) -> Int {
+  claim -declared.pool.reserve <= result <= declared.reserve_movement
+
+  net = declared.totals.net()
+  if net <= 0 or declared.totals.leaf.values().any(kg => kg > 0) {
+    declared.reserve_movement
+  } else {
+    net * policy.retain_percent.units / 10_000
+  }
+}
+
+// Whether a season's reserve movement is within the draw limit of what was set aside.
 spec fn is_within_limit(movement: Int, declared: Settlement, policy: Policy) -> Bool {
-  spare = max(declared.pool.reserve + declared.reserve_movement - declared.pool.minimum_reserve, 0)
-  (declared.reserve_movement - movement) * 10_000 <= spare * policy.draw_percent.units
+  kept = set_aside(declared, policy)
+  spare = max(declared.pool.reserve + kept - declared.pool.minimum_reserve, 0)
+  (kept - movement) * 10_000 <= spare * policy.draw_percent.units
 }
 
 // Whether the reserve gets both what was declared and what the policy retains of `net`.
 spec fn allows_rise(movement: Int, net: Int, declared: Settlement, policy: Policy) -> Bool {
-  movement >= declared.reserve_movement
+  movement >= set_aside(declared, policy)
+    and (declared.pool.declared_rate is none or movement >= declared.reserve_movement)
     and (movement + 1) * 10_000 > max(net, 0) * policy.retain_percent.units
 }
 
@@ -135,6 +150,14 @@ pub fn revise(declared: Settlement, policy: Policy, totals: Totals) -> Settlemen
 }
 
 fn revised_rate(declared: Settlement, policy: Policy, totals: Totals) -> Rate {
+  spec left = totals.net() - bill(totals.leaf.values(), result.units)
+
+  claim result >= declared.pool.advance_rate
+  claim if result > declared.pool.advance_rate {
+    left >= -declared.pool.reserve and is_within_limit(left, declared, policy)
+  }
+
+  claim if result > declared.rate { allows_rise(left, totals.net(), declared, policy) }
   claim if result < declared.rate and totals.leaf.values().any(kg => kg > 0) {
     not is_within_limit(
       totals.net() - bill(totals.leaf.values(), result.units + 1),
@@ -154,15 +177,25 @@ fn revised_rate(declared: Settlement, policy: Policy, totals: Totals) -> Rate {
 
   weights = totals.leaf.values()
   net = totals.net()
-  spare = max(declared.closing_reserve() - declared.pool.minimum_reserve, 0)
+  kept = declared.reserve_movement - share_awaiting_leaf(declared.totals, policy)
+  prove kept == set_aside(declared, policy)
+  spare = max(declared.pool.reserve + kept - declared.pool.minimum_reserve, 0)
   allowance = percent_of(spare, policy.draw_percent)
 
-  unaided = best_rate(weights, net - max(declared.reserve_movement, retention(policy, net)))
-  with_reserve = best_rate(weights, net - declared.reserve_movement + allowance)
+  // The share that waited pays for a rate that the cooperative chose, but doesn't raise it.
+  kept_in_rise = if declared.pool.declared_rate is none { kept } else { declared.reserve_movement }
+  unaided = best_rate(weights, net - max(kept_in_rise, retention(policy, net)))
+  with_reserve = best_rate(weights, net - kept + allowance)
   rate = max(declared.pool.advance_rate, max(unaided, min(with_reserve, declared.rate)))
   proof bill_grows(weights, with_reserve.units + 1, rate.units + 1)
   proof bill_grows(weights, unaided.units + 1, rate.units + 1)
   rate
+}
+
+// A pool that's declared with no leaf has nobody to pay, so its reserve holds the growers' share.
+fn share_awaiting_leaf(totals: Totals, policy: Policy) -> Int {
+  if totals.leaf.values().any(kg => kg > 0) { return 0 }
+  max(totals.net(), 0) - retention(policy, totals.net())
 }
 
 fn retention(policy: Policy, net: Int) -> Int { percent_of(max(net, 0), policy.retain_percent) }

@@ -327,10 +327,15 @@ test "a rate that was declared on no leaf is paid as far as the policy's own wou
   var leafless = Season { ..given, deliveries: [] }
   leafless.pools[0].declared_rate = declared_rate
 
+  by_policy = Book.declare(given).current[0]
+  if share > 0 and by_policy.totals.net() + world.fine.reserve < 0 {
+    expect Book.declare(leafless) fails :unsettled("fine", :unfunded)
+    return
+  }
+
   var late = Book.declare(leafless)
   _ = late.revise("found", given.deliveries.map(delivery => Change.add_delivery(delivery)))
-  by_policy = Book.declare(given).current[0].rate
-  expect min(declared_rate, by_policy) <= late.current[0].rate <= declared_rate
+  expect min(declared_rate, by_policy.rate) <= late.current[0].rate <= declared_rate
 }
 
 test "undoing a default and a correction leaves nobody owed or owing" (

@@ -43,6 +43,21 @@ test "when a defaulter pays after all, what was held back is returned" {
   expect book.accounts.balances == Map.of_pairs([("achieng", 1000), ("baraka", 0)])
 }
 
+// Nile Packers has paid in full for S3, which is mostly standard tea, and nothing for S2.
+fn after_second_notice(paid: Shillings) -> List<Shillings> {
+  var book = Book.declare(sample_season())
+  first = BuyerDefault { buyer: "Nile Packers", paid: 0, sales: ["S2"] }
+  _ = book.revise("R1", [:buyer_default(first)])
+  _ = book.revise("R2", [default_by("Nile Packers", paid)])
+  book.current.map(each => each.totals.income)
+}
+
+test "a second notice doesn't move the first one's loss to another pool" {
+  expect after_second_notice(36_000) == [46_000, 100_000]
+  expect after_second_notice(30_000) == [40_000, 100_000]
+  expect after_second_notice(27_000) == [39_000, 98_000]
+}
+
 test "weight that's struck out after a cut costs no more in all than it was declared at" {
   var book = Book.declare(sample_season())
   _ = book.revise("R1", [default_by("Coast Traders", 10_000)])

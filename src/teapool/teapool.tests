@@ -305,6 +305,24 @@ test "weight that goes to another grower costs what it earned, and at most a cen
   }
 }
 
+test "whatever came before, a default never takes money from one lot and gives it to another" (
+  world: World,
+  steps: List<Step>,
+  notices: List<(Buyer, WholePercent, Few<u8>)>,
+) {
+  var trial = Trial(world)
+  for step in steps { _ = trial.revise([step]) }
+
+  for (buyer, paid, lots) in notices {
+    before = trial.book.records.sales
+    _ = trial.revise([
+      if lots.is_empty() { :unpaid(buyer, paid) } else { :unpaid_lots(buyer, paid, lots[0], lots) },
+    ])
+    gains = trial.book.records.sales.map((id, sale) => before[id].unpaid - sale.unpaid)
+    expect gains.all(gain => gain >= 0) or gains.all(gain => gain <= 0)
+  }
+}
+
 // These two compare a pair of books, so they don't rest on the model's reading of the reserve
 // policy.
 test "where the policy sets the rate, leaf that's recorded late earns as if it had been on time" (

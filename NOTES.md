@@ -33,14 +33,16 @@
 7. A revision or a payment run that's refused changes nothing.
 8. Weight that only moves among a pool's growers costs me, through the rate, at most a cent on each
    of my kilograms, rounded up, and a shilling for each reweighed grower after the first two.
+9. A default or a recovery never takes money from one lot and gives it to another.
 
 ## Other rules that a user would notice
 - Advances are taken to have been paid in full, at the pool's one rate, on the recorded weight. So
   removed weight gives back its advance too, and added weight gets one.
 - A `declared_rate` is refused if it's below the advance, or if it's above it and the pool's income
   and whole reserve can't pay it.
-- A later default on the same lots replaces the earlier one, which is how to record a recovery. A
-  resale is a new sale. Tea sold isn't checked against tea made.
+- A default gives the total paid for its lots, so a later one with more records a recovery. A loss
+  falls on the lots by what each had been paid, and a recovery by what each was owed.
+- A resale is a new sale. Tea sold isn't checked against tea made.
 - A center's correction multiplies the weights as they then stand, includes both of its dates, and
   rounds each delivery to the nearest 10 grams. One that matches no delivery is refused.
 - Removing weight doesn't change a pool's income, so that money goes back into the pool, and usually
@@ -51,8 +53,9 @@
 - A pool with no leaf keeps its income in its reserve. A revision shows its rate as the advance.
 - If a pool is declared with no leaf, only `retain_percent` of that income counts as the reserve's.
   The rest pays leaf that's recorded later, at the `declared_rate` or else the policy's.
-- Undoing a change restores every payout. With a `declared_rate` and very little leaf, the rate may
-  come back some cents higher, where that pays everyone the same shillings.
+- Putting the records back as they were restores every payout. With a `declared_rate` and very
+  little leaf, the rate may come back some cents higher, where that pays everyone the same
+  shillings.
 - When a sum is split, odd shillings go to the largest remainders, and on a tie to the earlier part.
 - Ids are compared exactly, and there's no list of growers, so a new spelling is a new grower.
 - An amount or a weight above 100 trillion is refused, and so is a total above that of a pool's

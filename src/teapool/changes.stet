@@ -11,10 +11,10 @@ pub type Change =
 
 pub Change is Json { tag = :member("type") }
 
-// This replaces what was known about the lots' payment, so a later one can record a recovery.
+// This replaces the total that was paid for the lots, so a later one can record a recovery.
 pub data BuyerDefault {
   buyer: Id,
-  paid: Shillings,      // in all, for these lots. It's spread over them by price.
+  paid: Shillings,      // in all, for these lots
   sales: Lots? = none,  // If it's none, all of the buyer's lots.
 }
 
@@ -109,15 +109,40 @@ fn Records.record_default(edit self, notice: BuyerDefault) -> List<Text> {
   if notice.paid > lots.sum(lot => i128(lot.price)) { fail Refusal.overpaid(notice.buyer) }
 
   priced = lots.filter(lot => lot.price > 0)
-  if priced.is_empty() { return [] }
-
-  shares = decimal.split_by_weights(notice.paid, priced.map(lot => lot.price))
-    else panic("the prices are above 0")
+  paid = paid_by_lot(priced, notice.paid)
   for at, lot in priced {
-    @sales[lot.id] = Sale { ..lot, unpaid: lot.price - shares[at] }
+    @sales[lot.id] = Sale { ..lot, unpaid: lot.price - paid[at] }
   }
 
   priced.flat_map(lot => lot.tea.keys())
+}
+
+// What each lot has been paid, once they've been paid `total` in all. A loss falls on them by what
+// each had been paid, and a recovery by what each was owed. Going by price would forget which lots
+// an earlier default fell on, and move its loss to other pools.
+fn paid_by_lot(lots: [Sale], total: Shillings) -> List<Int> {
+  require total <= lots.sum(lot => i128(lot.price))
+  claim result.size == lots.size and result.sum() == total
+
+  // Each lot's payment moves only the way that the total does.
+  claim every at, lot in lots {
+    if total <= lots.sum(each => each.price - each.unpaid) {
+      0 <= result[at] <= lot.price - lot.unpaid
+    } else {
+      lot.price - lot.unpaid <= result[at] <= lot.price
+    }
+  }
+
+  paid = lots.map(lot => lot.price - lot.unpaid)
+  gain = total - paid.sum(amount => i128(amount))
+  if gain == 0 { return paid }
+  if gain < 0 {
+    return decimal.split_by_weights(total, paid) else panic("something was paid")
+  }
+
+  recovered = decimal.split_by_weights(Int(gain), lots.map(lot => lot.unpaid))
+    else panic("something is unpaid")
+  List.filled_by(lots.size, at => paid[at] + recovered[at])
 }
 
 fn Records.lots_in(self, notice: BuyerDefault) -> List<Sale> {

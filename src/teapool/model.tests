@@ -46,7 +46,18 @@ fn record_default(edit given: Season, notice: BuyerDefault) -> Bool {
   prices: List<Int> = places.map(at => given.sales[at].price)
   if places.is_empty() or notice.paid > prices.sum() { return false }
 
-  for n, paid in share_out(notice.paid, prices) { given.sales[places[n]].unpaid = prices[n] - paid }
+  owed: List<Int> = places.map(at => given.sales[at].unpaid)
+  received = List.filled_by(places.size, n => prices[n] - owed[n])
+  if notice.paid > received.sum() {
+    for n, more in share_out(notice.paid - received.sum(), owed) {
+      given.sales[places[n]].unpaid -= more
+    }
+  } else {
+    for n, paid in share_out(notice.paid, received) {
+      given.sales[places[n]].unpaid = prices[n] - paid
+    }
+  }
+
   true
 }
 

@@ -15,6 +15,16 @@ pub data Payslip {
   carried: Int,  // left for later payments
 }
 
+// Whether a payslip makes this payment, with all of any credit, or as much of a debt as the policy
+// allows and no more.
+pub spec fn Payslip.settles(self, payment: Payment, recover_percent: Percent) -> Bool {
+  most_held = payment.final_share * recover_percent.units / 10_000
+  (@grower, @advance, @final_share) == (payment.grower, payment.advance, payment.final_share)
+    and @paid == @advance + @final_share + @adjustment
+    and -@adjustment <= most_held
+    and (@carried == 0 or (@carried < 0 and -@adjustment == most_held))
+}
+
 // A balance is positive if the cooperative owes the grower, and negative if the grower owes it.
 pub type Accounts { pub readonly balances: Map<Text, Int> }
 
@@ -24,6 +34,14 @@ pub fn Accounts.balance_of(self, grower: Str) -> Int { @balances.get(grower) els
 
 pub spec fn settled_for(payslips: [Payslip], grower: Str) -> Int {
   payslips.sum(slip => if slip.grower == grower { slip.adjustment } else { 0 })
+}
+
+// Whether each payslip shows as carried just what's then left of its grower's balance.
+pub spec fn carry_from(payslips: [Payslip], opening: Accounts) -> Bool {
+  every at, slip in payslips {
+    slip.adjustment + slip.carried
+      == opening.balance_of(slip.grower) - settled_for(payslips[..at], slip.grower)
+  }
 }
 
 internal fn Accounts.post(edit self, entries: [Adjustment]) {
@@ -46,10 +64,10 @@ internal fn Accounts.pay_all(
 
   claim result.size == payments.size
   claim every at, slip in result {
-    slip.grower == payments[at].grower
-      and slip.paid >= payments[at].advance
-      and slip.paid == payments[at].advance + payments[at].final_share + slip.adjustment
+    slip.paid >= payments[at].advance and slip.settles(payments[at], recover_percent)
   }
+
+  claim carry_from(result, old self)
 
   var payslips = List<Payslip>()
   for payment in payments { payslips.push(@pay(payment, recover_percent)) }

@@ -1,5 +1,5 @@
 // One season's book: its declaration, its revisions, and what they leave each grower owed or owing.
-import ./accounts { Accounts, Payment, Payslip, settled_for }
+import ./accounts { Accounts, Payment, Payslip, carry_from, settled_for }
 import ./adjustments { Adjustment, payout, removed_earnings, total_for }
 import ./amounts { max_amount }
 import ./pools {
@@ -44,6 +44,12 @@ pub type Book {
   claim every method {
     identical(@declared, old @declared) and @policy == old @policy
   }
+  // No id is forgotten, so an event can't be made twice, whatever comes between.
+  claim every method {
+    every id: Text {
+      if (old @event_ids).has(id) { @event_ids.has(id) }
+    }
+  }
 
 pub data Revision {
   traces: List<Trace>,        // one for each change
@@ -62,6 +68,12 @@ pub type PoolRevision {
   // Its adjustments come to just the change in each grower's payout.
   claim every grower: Text {
     total_for(@adjustments, grower) == payout(@after, grower) - payout(@before, grower)
+  }
+  // What's shown as the charge for removed weight is just what that weight earned.
+  claim every each in @adjustments {
+    if @after.kg_of(each.grower) <= @before.kg_of(each.grower) {
+      -each.for_weight == removed_earnings(@before, @after, each.grower)
+    }
   }
   // Less leaf alone never cuts the rate, so it costs a grower no more than it earned.
   claim if is_only_lighter(@before, @after) and @after.totals.leaf.values().any(kg => kg > 0) {
@@ -122,6 +134,10 @@ pub fn Book.declare(given: Season) -> Book fails Refusal {
   claim if succeeds { result.records.are_those_of(given) }
   claim if succeeds {
     result.policy == given.policy and identical(result.current, result.declared)
+  }
+
+  claim if succeeds {
+    result.accounts.balances.is_empty() and result.event_ids.is_empty()
   }
 
   records = Records.new(given)
@@ -331,6 +347,11 @@ pub fn Book.pay(edit self, id: Str, payments: [Payment]) -> List<Payslip> fails 
     result.size == payments.size and every at, slip in result { slip.paid >= payments[at].advance }
   }
 
+  claim if succeeds {
+    every at, slip in result { slip.settles(payments[at], @policy.recover_percent) }
+  }
+
+  claim if succeeds { carry_from(result, old @accounts) }
   claim if fails { identical(self, old self) }
   claim if succeeds {
     every grower: Text {

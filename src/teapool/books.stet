@@ -3,7 +3,8 @@ import ./accounts { Accounts, Payment, Payslip, carry_from, settled_for }
 import ./adjustments { Adjustment, payout, removed_earnings, total_for }
 import ./amounts { max_amount }
 import ./pools {
-  Settlement, Totals, has_ample_leaf, is_no_heavier, is_only_lighter, keeps_policy, rounding_limit,
+  Settlement, Totals, has_ample_leaf, has_due_rate, is_no_heavier, is_only_lighter, keeps_policy,
+  pays_full_rise, rounding_limit,
 }
 import ./rates { per_shilling }
 import ./records { Change, Records, are_no_heavier, keeps_ids, weight_toward }
@@ -43,6 +44,11 @@ pub type Book {
   claim every at, now in @current { keeps_policy(now, @declared[at], @policy) }
   claim every method {
     identical(@declared, old @declared) and @policy == old @policy
+  }
+  // The reserve keeps nothing that the policy gives to growers, at first or out of a later gain.
+  claim every first in @declared { has_due_rate(first, @policy) }
+  claim every at, now in @current {
+    identical(now, @declared[at]) or pays_full_rise(now, @declared[at], @policy)
   }
   // No id is forgotten, so an event can't be made twice, whatever comes between.
   claim every method {
@@ -284,6 +290,12 @@ fn Book.reopen_all(self, all_totals: [Totals]) -> List<PoolRevision> fails Refus
 
   claim if succeeds {
     every at, pool in result { pool.after.totals == all_totals[at] }
+  }
+
+  claim if succeeds {
+    every at, pool in result {
+      identical(pool.after, pool.before) or pays_full_rise(pool.after, @declared[at], @policy)
+    }
   }
 
   var revised = List<PoolRevision>()

@@ -61,11 +61,22 @@ pub fn Settlement.advance_to(self, grower: Str) -> Int {
   Int(earnings(@kg_of(grower), @pool.advance_rate))
 }
 
+// Whether a pool pays the rate that the cooperative chose. If it chose none, that's the highest
+// rate that leaves the policy's retention, or else the advance.
+pub spec fn has_due_rate(first: Settlement, policy: Policy) -> Bool {
+  if first.pool.declared_rate is some(given) { return first.rate == given }
+
+  (weights, net) = (first.totals.leaf.values(), first.totals.net())
+  retained = max(net, 0) * policy.retain_percent.units / 10_000
+  (first.rate == first.pool.advance_rate or first.reserve_movement >= retained)
+    and not (weights.any(kg => kg > 0) and net - bill(weights, first.rate.units + 1) >= retained)
+}
+
 // The season's first settlement: at the rate that was declared, or else the best that the policy
 // allows.
 pub fn declare(pool: Pool, policy: Policy, take totals: Totals) -> Settlement {
   claim if succeeds { result.pool == pool and identical(result.totals, old totals) }
-  claim if succeeds and pool.declared_rate is some(given) { result.rate == given }
+  claim if succeeds { has_due_rate(result, policy) }
 
   weights = totals.leaf.values()
   net = totals.net()

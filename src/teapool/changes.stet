@@ -71,10 +71,44 @@ spec fn CenterCorrection.turns(self, was: Delivery, now: Delivery) -> Bool {
     and now.kg.units == (was.kg.units * @factor.units + 5000) / 10_000
 }
 
+// Whether this change should turn the sales `was` into `now`.
+spec fn Change.turns_sales(self, was: Map<Text, Sale>, now: Map<Text, Sale>) -> Bool {
+  match self {
+    :buyer_default(notice) => notice.turns_all(was, now)
+    :add_sale(sale) => identical(now.values(), was.values() + [sale])
+    else => identical(now, was)
+  }
+}
+
+// A default changes only what's unpaid on its own lots, and never up on one and down on another.
+spec fn BuyerDefault.turns_all(self, was: Map<Text, Sale>, now: Map<Text, Sale>) -> Bool {
+  now.keys() == was.keys()
+    and (every id, sale in was { now.get(id) is some(after) and @turns(sale, after) })
+    and (is_paid_no_more(now, was) or is_paid_no_more(was, now))
+}
+
+spec fn BuyerDefault.turns(self, was: Sale, now: Sale) -> Bool {
+  identical(Sale { ..now, unpaid: 0 }, Sale { ..was, unpaid: 0 })
+    and (@covers(was) or now.unpaid == was.unpaid)
+}
+
+spec fn BuyerDefault.covers(self, sale: Sale) -> Bool {
+  sale.buyer == @buyer and if @sales is some(named) { named.has(sale.id) } else { true }
+}
+
+spec fn is_paid_no_more(these: Map<Text, Sale>, those: Map<Text, Sale>) -> Bool {
+  every id, sale in these { those.get(id) is some(other) and sale.unpaid >= other.unpaid }
+}
+
 // Returns the pools that the change reaches. A failure may leave it half made, so work on a copy.
 internal fn Records.apply(edit self, change: Change) -> List<Text> {
   claim identical(@pools, old @pools) and identical(@batches, old @batches)
   claim if succeeds { change.turns_all(old @deliveries, @deliveries) }
+  claim if succeeds { change.turns_sales(old @sales, @sales) }
+  claim if succeeds {
+    @costs.values() == (old @costs).values() + if change is :add_cost(cost) { [cost] } else { [] }
+  }
+
   claim if change.is_about_leaf() {
     identical(@sales, old @sales) and identical(@costs, old @costs)
   }
@@ -105,12 +139,26 @@ internal fn Records.apply(edit self, change: Change) -> List<Text> {
 
 // This and the two corrections below return the batches that they touch.
 fn Records.record_default(edit self, notice: BuyerDefault) -> List<Text> {
+  claim if succeeds { notice.turns_all(old @sales, @sales) }
+
   lots = @lots_in(notice)
   if notice.paid > lots.sum(lot => i128(lot.price)) { fail Refusal.overpaid(notice.buyer) }
 
   priced = lots.filter(lot => lot.price > 0)
   paid = paid_by_lot(priced, notice.paid)
+  spec is_loss = notice.paid <= priced.sum(lot => lot.price - lot.unpaid)
   for at, lot in priced {
+    invariant @sales.keys() == (old @sales).keys()
+    invariant every id, sale in old @sales {
+      @sales.get(id) is some(now) and notice.turns(sale, now)
+    }
+
+    invariant if is_loss {
+      is_paid_no_more(@sales, old @sales)
+    } else {
+      is_paid_no_more(old @sales, @sales)
+    }
+
     @sales[lot.id] = Sale { ..lot, unpaid: lot.price - paid[at] }
   }
 
@@ -146,6 +194,12 @@ fn paid_by_lot(lots: [Sale], total: Shillings) -> List<Int> {
 }
 
 fn Records.lots_in(self, notice: BuyerDefault) -> List<Sale> {
+  claim if succeeds {
+    every lot in result {
+      notice.covers(lot) and @sales.get(lot.id) is some(sale) and identical(sale, lot)
+    }
+  }
+
   bought = @sales.filter((_, sale) => sale.buyer == notice.buyer)
   if bought.is_empty() { fail Refusal.unknown(:buyer, notice.buyer) }
 
@@ -194,6 +248,10 @@ fn multiplied(kg: Kg, factor: Factor) -> Kg? {
 }
 
 fn CenterCorrection.covers(self, delivery: Delivery) -> Bool {
+  claim result
+    == (delivery.center == @center
+      and (@from else delivery.date) <= delivery.date <= (@through else delivery.date))
+
   if @from is some(first) and delivery.date < first { return false }
   if @through is some(last) and delivery.date > last { return false }
   delivery.center == @center

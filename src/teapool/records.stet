@@ -21,6 +21,8 @@ pub type Records {
   claim every id, pool in @pools { pool.id == id }
   claim every id, batch in @batches { batch.id == id and @pools.has(batch.pool) }
   claim every _, delivery in @deliveries { @batches.has(delivery.batch) }
+  // A default writes each lot back under the lot's own id.
+  claim every id, sale in @sales { sale.id == id }
 
 // Whether these are a season's records as they were given, with none dropped, added or altered.
 pub spec fn Records.are_those_of(self, given: Season) -> Bool {

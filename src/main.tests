@@ -29,6 +29,17 @@ test "the example, as JSON" with scenarios {
   })
 }
 
+test "a deficit is shown, beside the guaranteed rate and the empty reserve" with scenarios {
+  with_tool(() => {
+    write_file("poor", season_json.replace(`"amount": 1000,`, `"amount": 41000,`))
+    lines = run_command("poor").stdout.lines().map(line => line.words().list().join(" "))
+    expect lines[2..4] == [
+      "Pool Rate/kg Income Deficit Payouts Costs To reserve Reserve",
+      "fine 25.00 70,000 1,000 25,000 50,000 -4,000 0",
+    ]
+  })
+}
+
 fn refused(message: Str) -> CommandResult {
   CommandResult { exit_code: 1, stderr: "teapool: {message}\n" }
 }

@@ -28,5 +28,9 @@ expect_text out '"carried":{"achieng":-2100,"baraka":-4569}'
 expect_exit 2 "$PROGRAM" missing
 expect_text err 'no such file or folder'
 
+with_no_output() { "$@" >&-; }
+expect_exit 3 with_no_output "$PROGRAM" "$examples/season.json"
+expect_text err 'the output is incomplete'
+
 expect_exit 0 "$PROGRAM" --help
 expect_text out usage

@@ -5,11 +5,22 @@
   same leaf can cost a shilling more in other hands. A pool that's at its draw limit, or that's
   paying out a rise, then cuts its rate. In the example after R1, moving 0.3 kg of D1 to a new
   grower cuts 38.00 to 37.99. So achieng loses 17 shillings: 11 for the weight, which is what it
-  earned, and 6 for the cut, which costs baraka 4 too. **If rule 3 is meant to cover her whole loss,
-  this breaks it.** Assumed that it covers the charge for the weight, and that a cut for everyone is
-  apart from that, within rule 8. To hold the rate, the reserve would have to pass the policy's
-  limit by less than a shilling for each reweighed grower, against rule 4. To spare her alone, a
+  earned, and 6 for the cut, which costs baraka 4 too. With 60,000 kg, she'd lose 611 over the same
+  0.3 kg. A pool with a `draw_percent` of 0, or no reserve above its minimum, is at its limit from
+  the start. **If rule 3 is meant to cover her whole loss, this breaks it.** Assumed that it covers
+  the charge for the weight, and that a cut for everyone is apart from that, within rule 8. To hold
+  the rate, the reserve would have to pass the policy's limit by less than a shilling for each
+  reweighed grower, against rule 4, or show that as a deficit if it's empty. To spare her alone, a
   pool would need more than one rate.
+- **When weight moves to another pool, is its first grower spared the cut there?** Assumed not. In
+  the example, D2 turns out to be chebet's, in B3. baraka gives back the 21,600 that it earned, and
+  loses 3,469 more, since the added leaf cuts the standard rate for everyone. This too breaks rule 3
+  if it covers his whole loss, and rule 8 doesn't bound it. Sparing him would take a second rate.
+- **Should leaf that was missing at a `declared_rate` be paid from what that rate left over?**
+  Assumed that it's the reserve's, and under the draw limit, unless the pool had no leaf at all. If
+  the example declares 36.00 without D4, adding D4 cuts it to 27.19 and leaves 26,619 in the reserve.
+  Protecting only `retain_percent` would hold 36.00, but would also spend a reserve that the
+  cooperative built on purpose by declaring a low rate.
 - **May an overpayment be taken out of a later monthly advance?** Assumed not, since the advance is
   guaranteed. It comes only out of later final shares, so a grower who gets none keeps owing it.
 - **Is there one reserve, or one for each pool?** Assumed one for each, so that a default in one

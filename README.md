@@ -31,8 +31,8 @@ Each call may fail with a `Refusal`. An id can be used only once.
 
 ## What you supply
 
-Money is in whole shillings. Weights, rates and percentages have up to two decimal places. A `?`
-marks what can be left out. See [the season](examples/season.json) and
+Money is in whole shillings. Weights, rates and percentages have up to two decimal places, and a
+`factor` up to four. A `?` marks what can be left out. See [the season](examples/season.json) and
 [its events](examples/events.json) for the JSON.
 
 | In a season | Fields |
@@ -83,33 +83,40 @@ Proved, for every call that returns:
 - **Removed weight** is charged at just the shillings that it added to the grower's payout. If a
   revision only removes weight, by factors up to 1 or by lower weights, no grower's balance falls by
   more than that, and no pool's rate is cut while it has any leaf.
-- **Moved weight can cost a little more than it earned.** If some goes to other growers in the pool,
-  rounding their payouts up may cut the rate ([NOTES.md](NOTES.md) has an example). While the pool
-  has no less money and no more leaf, that cut costs a grower at most a cent a kilogram, rounded up,
-  and a shilling for each reweighed grower after the first two. If the growers on its records
-  average 100 kg or more, the cut is never more than a cent.
+- **Moved weight can cost more than it earned** ([NOTES.md](NOTES.md) has examples). If some goes
+  to other growers in the pool, rounding their payouts up may cut the rate. While the pool has no
+  less money and no more leaf, that cut costs a grower at most a cent on each kilogram that they
+  still have, rounded up, and a shilling for each reweighed grower after the first two. If the
+  growers on its records average 100 kg or more, the cut is never more than a cent. Neither bound
+  covers weight that goes to another pool.
+- **The declared rate** is the one that you gave, or else the highest that leaves `retain_percent`
+  for the reserve, and never less than the advance. A later gain raises it as far as step 3 allows.
 - **The reserve** is never overdrawn, and a deficit appears only with the reserve empty and the rate
   at the advance. A book's declaration and policy never change. Measured from those, after any
   number of revisions, a pool is past its draw limit only for the guarantee, and its growers' rate
   is cut no further than that limit demands. The reserve never pays for a rate above the declared
-  one.
+  one, except with the share that it held for a pool that had no leaf.
 - **A pool whose income, costs and leaf are unchanged** keeps its rate and its reserve.
-- **Balances.** A revision moves a grower's balance by exactly the change in their payout, and a
-  payment run by exactly what's on their payslips. No payslip pays less than its advance.
+- **A single change** alters only the records that it names or covers. A default changes only what's
+  unpaid on its own lots, and never takes money from one to give it to another.
+- **Balances** start at 0. A revision moves a grower's balance by exactly the change in their
+  payout, and a payment run by exactly what's on their payslips. A payslip adds all of a credit,
+  holds back just as much of a debt as `recover_percent` allows, and never pays less than its
+  advance.
 - **A refused revision or payment run** leaves the book as it was, and a repeated id is refused.
 
 Only tested:
 
 - that sound input is accepted, and that a revision makes all of its changes, in order;
-- which deliveries a center's correction covers, and what changes do to the sales and costs;
+- that a default records its whole total, and each lot's part of that;
 - which pools each sale and cost counts toward, and so that a change leaves alone the pools that
   aren't in its trace;
-- the rate that the policy declares, and that a book holds back by its own `recover_percent`;
 - reading and printing.
 
 The tests run generated seasons, revisions and payment runs beside a plain model, which keeps its
 own records. They also run a season of a million deliveries, which takes about two seconds and
 850 MB with three revisions. Each revision goes through all the records, so put many corrections in
-one.
+one. Each `correct_center` still goes through all the deliveries, so at that size a thousand of them
+take about 17 seconds.
 
 Ranges, ids and references between records are checked at run time, as they come in.

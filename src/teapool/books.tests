@@ -92,6 +92,25 @@ test "short of the draw limit, the reserve pays for the rounding of weight that 
   expect revision.by_grower() == Map.of_pairs([("achieng", -16), ("dalia", 17)])
 }
 
+// NOTES.md asks the owner about this case and the next.
+test "weight that goes to another pool can cut its first grower's rate there too" {
+  var book = Book.declare(sample_season())
+  moved = DeliveryCorrection { delivery: "D2", grower: "chebet", batch: "B3" }
+  revision = book.revise("R1", [:correct_delivery(moved)])
+  expect book.summary() == "90.00 with 10000 in reserve, 31.66 with 5015 in reserve"
+  expect revision.by_grower()["baraka"] == -400 * 54 - 3469
+}
+
+test "what a chosen rate left in the reserve is under the draw limit, even for missing leaf" {
+  var given = sample_season()
+  given.pools[1].declared_rate = 36
+  given.deliveries[3].kg = 0
+
+  var book = Book.declare(given)
+  _ = book.revise("R1", [reweigh("D4", 1200.5)])
+  expect book.summary() == "54.00 with 10000 in reserve, 27.19 with 26619 in reserve"
+}
+
 // Declares the sample with all of the standard pool's leaf under a fine batch, and corrects that.
 fn refiled(declared_rate: Rate?) -> Book {
   var misfiled = sample_season()

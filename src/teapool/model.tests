@@ -5,6 +5,9 @@ import ./amounts { Weight }
 import ./records { BuyerDefault, CenterCorrection, Change, DeliveryCorrection }
 import ./season { Pool, Season }
 
+const most_shillings = 100_000_000_000_000
+const most_hundredths = 100 * most_shillings
+
 pub data Model { first: Season, now: Season, payslips: List<Payslip> = [] }
 
 pub fn Model.new(given: Season) -> Model { Model { first: given, now: given } }
@@ -15,6 +18,11 @@ pub fn Model.revise(edit self, changes: [Change]) -> Bool {
   for change in changes {
     if not make(edit corrected, change) { return false }
   }
+
+  outcomes = Model { first: @first, now: corrected }.outcomes()
+  weights = outcomes.flat_map(each => each.tally.weights.values())
+  if weights.any(weight => weight > most_hundredths) { return false }
+  if outcomes.sum(each => each.tally.bill_at(each.rate)) > most_shillings { return false }
 
   @now = corrected
   true
@@ -66,7 +74,10 @@ fn correct_center(edit given: Season, correction: CenterCorrection) -> Bool {
   for edit each in given.deliveries {
     (from, through) = (correction.from else each.date, correction.through else each.date)
     if each.center == correction.center and from <= each.date and each.date <= through {
-      each.kg = Weight.units((each.kg.units * correction.factor.units + 5000) / 10_000)
+      weight = (i128(each.kg.units) * correction.factor.units + 5000) / 10_000
+      if weight > most_hundredths { return false }
+
+      each.kg = Weight.units(Int(weight))
       is_found = true
     }
   }
@@ -140,11 +151,11 @@ fn Tally.new(given: Season, pool: Str) -> Tally {
   tally
 }
 
-pub fn pay_for(weight: Int, rate: Int) -> Int { (weight * rate).ceil_div(10_000) }
+pub fn pay_for(weight: Int, rate: Int) -> Int { Int((i128(weight) * rate + 9999) / 10_000) }
 
-fn Tally.left_at(self, rate: Int) -> Int {
-  @income - @costs - @weights.values().sum(weight => pay_for(weight, rate))
-}
+fn Tally.bill_at(self, rate: Int) -> Int { @weights.values().sum(weight => pay_for(weight, rate)) }
+
+fn Tally.left_at(self, rate: Int) -> Int { @income - @costs - @bill_at(rate) }
 
 // Comes down a cent at a time from the rate that ignores rounding.
 fn Tally.rate_leaving(self, kept: Int) -> Int {

@@ -241,6 +241,24 @@ test "every revision and payment run agrees with the model" (world: World, event
   }
 }
 
+test "weights that keep doubling agree with the model until they're refused" {
+  terms = Terms { advance: each(0, 2500), reserve: 0, minimum: 0 }
+  var trial = Trial(World {
+    retain: 0,
+    draw: 0,
+    recover: 0,
+    fine: terms,
+    standard: terms,
+    leaf: [],
+    lots: [],
+    overhead: 0,
+    fine_share: none,
+  })
+
+  while trial.revise([:swell(:hill, Period {}, 10_000)]) is not none { trial.expect_agreement() }
+  expect trial.book.current[0].kg_of("ann") > 1_000_000_000_000
+}
+
 fn Trial.would_accept(self, step: Step) -> Bool {
   var plain = Model(@plain.now)
   plain.revise([step.change(@plain.now, "unused")])

@@ -1,6 +1,7 @@
 import ./records { BuyerDefault, DeliveryCorrection }
 import ./amounts { Kg, Rate, Shillings }
 import ./samples { sample_season }
+import ./season { Cost, Pool, Sale }
 
 fn default_by(buyer: Text, paid: Shillings) -> Change {
   :buyer_default(BuyerDefault { buyer, paid })
@@ -67,22 +68,93 @@ test "weight that's struck out after a cut costs no more in all than it was decl
 }
 
 // A delivery like achieng's D1, by another grower.
-fn late_delivery(grower: Text, kg: Kg) -> Change {
-  :add_delivery(Delivery { ..sample_season().deliveries[0], id: grower, grower, kg })
+fn delivery_by(grower: Text, kg: Kg) -> Delivery {
+  Delivery { ..sample_season().deliveries[0], id: grower, grower, kg }
 }
 
-// Holding 38.00 would cost 38,001, which is a shilling past the draw limit. See NOTES.md.
-test "at the draw limit, weight that goes to another grower can cut the rate by a cent" {
+fn late_delivery(grower: Text, kg: Kg) -> Change { :add_delivery(delivery_by(grower, kg)) }
+
+fn Book.fine_pool(self) -> Text {
+  now = @current[0]
+  "{now.rate} pays {now.payouts}, reserve {now.closing_reserve()}, deficit {now.deficit}"
+}
+
+// Each grower's adjustment in the fine pool, for weight and then for the rate.
+fn Revision.fine_adjustments(self) -> List<Text> {
+  @pools[0].adjustments.map(each => "{each.grower}: {each.for_weight}, {each.for_rate}")
+}
+
+test "at the draw limit, weight that goes to another grower costs just what it earned" {
   var book = Book.declare(sample_season())
   _ = book.revise("R1", [default_by("Coast Traders", 10_000)])
-  revision = book.revise("R2", [reweigh("D1", 599.7), late_delivery("dalia", 0.3)])
-  expect book.summary() == "37.99 with 6009 in reserve, 36.00 with 9000 in reserve"
-  expect revision.pools[0].adjustments.map(
-    each => "{each.grower}: {each.for_weight}, {each.for_rate}"
-  ) == ["achieng: -11, -6", "baraka: 0, -4", "dalia: 12, 0"]
+  revision = book.revise("R2", [reweigh("D1", 599.7), late_delivery("dan", 0.3)])
+  expect book.fine_pool() == "38.00 pays 38001, reserve 5999, deficit 0"
+  expect book.current[0].reserve_movement == 1999
+  expect book.current[1] == book.declared[1]
+  expect revision.fine_adjustments() == ["achieng: -11, 0", "dan: 12, 0"]
 
-  _ = book.revise("R3", [reweigh("D1", 600), reweigh("dalia", 0)])
+  _ = book.revise("R3", [reweigh("D1", 600), reweigh("dan", 0)])
   expect book.summary() == "38.00 with 6000 in reserve, 36.00 with 9000 in reserve"
+  expect book.current[0].payouts == 38_000
+}
+
+test "weight that went to another grower doesn't deepen a later cut" {
+  var book = Book.declare(sample_season())
+  moved = book.revise("R1", [reweigh("D1", 599.7), late_delivery("dan", 0.3)])
+  expect book.current[0].rate == 54
+  expect moved.fine_adjustments() == ["achieng: -16, 0", "dan: 17, 0"]
+
+  cut = book.revise("R2", [default_by("Coast Traders", 10_000)])
+  expect book.fine_pool() == "38.00 pays 38001, reserve 5999, deficit 0"
+  expect cut.fine_adjustments() == ["achieng: 0, -9595", "baraka: 0, -6400", "dan: 0, -5"]
+}
+
+// One pool that can pay just 38.00, and may draw nothing from its reserve.
+fn tight_season(reserve: Shillings) -> Season {
+  sample = sample_season()
+  Season {
+    policy: Policy { retain_percent: 0, draw_percent: 0 },
+    pools: [Pool { id: "fine", advance_rate: 25, reserve, minimum_reserve: reserve }],
+    batches: [sample.batches[0]],
+    deliveries: [delivery_by("achieng", 60_000), delivery_by("baraka", 40_000)],
+    sales: [Sale { ..sample.sales[0], price: 3_800_000 }],
+    costs: [],
+  }
+}
+
+test "the reserve pays an odd shilling even below its minimum" {
+  var book = Book.declare(tight_season(5000))
+  revision =
+    book.revise("R1", [reweigh("achieng", each(59_999.7, 59_999.69)), late_delivery("dan", 0.3)])
+  expect book.fine_pool() == "38.00 pays 3800001, reserve 4999, deficit 0"
+  expect revision.fine_adjustments() == ["achieng: -11, 0", "dan: 12, 0"]
+}
+
+test "with no reserve an odd shilling is a deficit, but a shilling that's lost cuts the rate" {
+  var book = Book.declare(tight_season(0))
+  _ = book.revise("R1", [reweigh("achieng", 59_999.7), late_delivery("dan", 0.3)])
+  expect book.fine_pool() == "38.00 pays 3800001, reserve 0, deficit 1"
+
+  revision = book.revise("R2", [:add_cost(Cost { id: "stamp", amount: 1 })])
+  expect book.fine_pool() == "37.99 pays 3799001, reserve 998, deficit 0"
+  expect revision.fine_adjustments() == ["achieng: 0, -600", "baraka: 0, -400"]
+}
+
+fn declared_with_dan(reserve: Shillings, declared_rate: Rate?) -> Text {
+  var given = tight_season(reserve)
+  given.pools[0].declared_rate = declared_rate
+  given.deliveries[0].kg = 59_999.7
+  given.deliveries.push(delivery_by("dan", 0.3))
+  Book.declare(given).fine_pool()
+}
+
+test "an odd shilling doesn't lower the rate that the policy declares" {
+  expect declared_with_dan(5000, none) == "38.00 pays 3800001, reserve 4999, deficit 0"
+}
+
+test "a chosen rate isn't refused for an odd shilling" {
+  expect declared_with_dan(0, 38) == "38.00 pays 3800001, reserve 0, deficit 1"
+  expect declared_with_dan(0, 38.01) fails :unsettled("fine", :unfunded)
 }
 
 test "short of the draw limit, the reserve pays for the rounding of weight that moves" {
@@ -92,13 +164,16 @@ test "short of the draw limit, the reserve pays for the rounding of weight that 
   expect revision.by_grower() == Map.of_pairs([("achieng", -16), ("dalia", 17)])
 }
 
-// NOTES.md asks the owner about this case and the next.
 test "weight that goes to another pool can cut its first grower's rate there too" {
   var book = Book.declare(sample_season())
   moved = DeliveryCorrection { delivery: "D2", grower: "chebet", batch: "B3" }
   revision = book.revise("R1", [:correct_delivery(moved)])
   expect book.summary() == "90.00 with 10000 in reserve, 31.66 with 5015 in reserve"
   expect revision.by_grower()["baraka"] == -400 * 54 - 3469
+  expect revision.fine_adjustments().has("baraka: -21600, 0")
+  expect revision.pools[1].adjustments.any(
+    each => each.grower == "baraka" and each.for_rate == -3469
+  )
 }
 
 test "what a chosen rate left in the reserve is under the draw limit, even for missing leaf" {

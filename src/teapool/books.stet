@@ -3,8 +3,7 @@ import ./accounts { Accounts, Payment, Payslip, carry_from, settled_for }
 import ./adjustments { Adjustment, payout, removed_earnings, total_for }
 import ./amounts { max_amount }
 import ./pools {
-  Settlement, Totals, has_ample_leaf, has_due_rate, is_no_heavier, is_only_lighter, keeps_policy,
-  pays_full_rise, rounding_limit,
+  Settlement, Totals, has_due_rate, is_no_heavier, is_only_lighter, keeps_policy, pays_full_rise,
 }
 import ./rates { per_shilling }
 import ./records { Change, Records, are_no_heavier, keeps_ids, weight_toward }
@@ -90,15 +89,17 @@ pub type PoolRevision {
       -total_for(@adjustments, grower) <= removed_earnings(@before, @after, grower)
     }
   }
-  // If some of it goes to other growers, rounding may cut the rate, but only by this much.
+  // The same money and the same total weight keep the same rate, whoever has the leaf.
+  claim if @after.totals.has_same_sums(@before.totals) { @after.rate == @before.rate }
+  // Only less money or more leaf cuts the rate. Otherwise weight that's taken from a grower costs
+  // them no more than it earned, whoever it goes to.
+  claim if is_no_heavier(@before, @after) and @after.totals.leaf.values().any(kg => kg > 0) {
+    @after.rate >= @before.rate
+  }
   claim if is_no_heavier(@before, @after) {
     every grower: Text {
-      -total_for(@adjustments, grower)
-        <= removed_earnings(@before, @after, grower) + rounding_limit(@before, @after, grower)
+      -total_for(@adjustments, grower) <= removed_earnings(@before, @after, grower)
     }
-  }
-  claim if is_no_heavier(@before, @after) and has_ample_leaf(@after) {
-    @after.rate.units >= @before.rate.units - 1
   }
 
 pub fn PoolRevision.is_affected(self) -> Bool { @after.totals != @before.totals }
@@ -109,10 +110,6 @@ pub spec fn PoolRevision.has_same_money(self) -> Bool {
 
 pub spec fn PoolRevision.weighs_no_more(self) -> Bool {
   total_weight(@after.totals.leaf.values()) <= total_weight(@before.totals.leaf.values())
-}
-
-pub spec fn PoolRevision.most_lost_in_move(self, grower: Str) -> Int {
-  removed_earnings(@before, @after, grower) + rounding_limit(@before, @after, grower)
 }
 
 // Each grower's adjustment, added up over the pools.
@@ -193,13 +190,13 @@ pub fn Book.revise(edit self, id: Str, changes: [Change]) -> Revision fails Refu
     }
   }
 
-  // One that gives some or all of it to others in the same pool adds only a cut for rounding.
+  // One that gives some or all of it to others in the same pool costs no more either.
   claim if succeeds
       and changes.all(change => change.is_about_leaf())
       and result.pools.all(pool => pool.weighs_no_more()) {
     every grower: Text {
       (old @accounts).balance_of(grower) - @accounts.balance_of(grower)
-        <= result.pools.sum(pool => pool.most_lost_in_move(grower))
+        <= result.pools.sum(pool => removed_earnings(pool.before, pool.after, grower))
     }
   }
 
@@ -262,7 +259,8 @@ fn apply_all(edit corrected: Records, changes: [Change]) -> List<Trace> {
 proof fn limits_add_up(revised: [PoolRevision]) {
   claim if every pool in revised { pool.has_same_money() and pool.weighs_no_more() } {
     every grower: Text {
-      -gain(revised, grower) <= revised.sum(pool => pool.most_lost_in_move(grower))
+      -gain(revised, grower)
+        <= revised.sum(pool => removed_earnings(pool.before, pool.after, grower))
     }
   }
 

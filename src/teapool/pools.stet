@@ -11,6 +11,13 @@ pub data Totals { income: Shillings, costs: Shillings, leaf: Leaf }
 
 pub fn Totals.net(self) -> Int { @income - @costs }
 
+// Whether the money and the total weight are the same, whoever has the leaf.
+pub spec fn Totals.has_same_sums(self, other: Totals) -> Bool {
+  @income == other.income
+    and @costs == other.costs
+    and total_weight(@leaf.values()) == total_weight(other.leaf.values())
+}
+
 pub table PoolProblem | message: Str {
   below_advance       | "its declared rate is below its guaranteed advance"
   unfunded            | "its income and reserve can't pay its declared rate"

@@ -302,7 +302,7 @@ fn Gift.steps(self, given: Season) -> List<Step> {
   ]
 }
 
-test "weight that goes to another grower costs what it earned, and at most a cent a kilogram more" (
+test "weight that goes to another grower costs just what it earned, and moves no rate" (
   world: World,
   steps: List<Step>,
   gifts: List<Gift>,
@@ -315,12 +315,71 @@ test "weight that goes to another grower costs what it earned, and at most a cen
     revision = trial.revise(gift.steps(trial.plain.now)) else panic("a gift is sound")
     for at, after in trial.plain.outcomes() {
       expect after.tally.weights.values().sum() == before[at].tally.weights.values().sum()
+      expect revision.pools[at].after.rate == revision.pools[at].before.rate
       for each in revision.pools[at].adjustments {
-        a_cent = pay_for(after.weight_of(each.grower), 1)
-        expect -each.amount <= earned_by_removed(before[at], after, each.grower) + a_cent
+        expect -each.amount == earned_by_removed(before[at], after, each.grower)
       }
     }
   }
+}
+
+fn all_for_ann(given: Season) -> Season {
+  Season { ..given, deliveries: given.deliveries.map(each => Delivery { ..each, grower: "ann" }) }
+}
+
+fn for_ann(change: Change) -> Change {
+  match change {
+    :add_delivery(delivery) => :add_delivery(Delivery { ..delivery, grower: "ann" })
+    :correct_delivery(correction) =>
+      :correct_delivery(DeliveryCorrection { ..correction, grower: none })
+    else => change
+  }
+}
+
+// `alone` has the same records as `book`, except that all of its leaf is one grower's.
+fn expect_only_odd_shillings(book: Book, alone: Book) {
+  for at, now in book.current {
+    single = alone.current[at]
+    expect now.rate == single.rate
+
+    odd = now.payouts - single.payouts
+    expect odd == 0 or 0 < odd < now.totals.leaf.count((_, kg) => kg > 0)
+
+    from_reserve = min(odd, single.closing_reserve())
+    expect now.closing_reserve() == single.closing_reserve() - from_reserve
+    expect now.deficit == single.deficit + odd - from_reserve
+  }
+}
+
+test "every rate is the one that a single grower would get, and the reserve pays the odd shillings" (
+  world: World,
+  revisions: List<(Few<Step>, Gift)>,
+) {
+  var trial = Trial(world)
+  var alone = Book.declare(all_for_ann(world.season()))
+  expect_only_odd_shillings(trial.book, alone)
+  for (steps, gift) in revisions {
+    for is_gift in [false, true] {
+      id = trial.next_id()
+      revision =
+        trial.revise(if is_gift { gift.steps(trial.plain.now) } else { steps }) else continue
+      _ = alone.revise(id, revision.traces.map(trace => for_ann(trace.change)))
+      expect_only_odd_shillings(trial.book, alone)
+    }
+  }
+}
+
+test "a chosen rate is accepted up to the pool's money over its total weight" (world: World) {
+  var given = world.season()
+  fine = Model(given).outcome(given.pools[0]).tally
+  money = fine.income - fine.costs + world.fine.reserve
+  highest = max(money * 10_000 / fine.weights.values().sum(), world.fine.advance)
+
+  given.pools[0].declared_rate = PerKg.units(highest)
+  expect_only_odd_shillings(Book.declare(given), Book.declare(all_for_ann(given)))
+
+  given.pools[0].declared_rate = PerKg.units(highest + 1)
+  expect Book.declare(given) fails :unsettled("fine", :unfunded)
 }
 
 test "whatever came before, a default never takes money from one lot and gives it to another" (

@@ -59,14 +59,18 @@ A payment has a `grower`, an `advance`? and a `final_share`?.
    shared by the weight of made tea.
 2. **Declaring.** A pool's rate includes its advance. It's the `declared_rate` if you give one.
    Otherwise `retain_percent` of income after costs goes to the reserve, and the rate is the highest
-   that the rest pays. A grower gets weight times rate, rounded up. The reserve takes what's left.
+   that the rest pays on the pool's total weight. The reserve takes what's left.
 3. **Revising.** To hold the declared rate, all revisions together may draw `draw_percent` of what
    the declaration left in the reserve above its minimum. Past that, the rate falls. A gain restores
    the rate, then the reserve, and then raises the rate. If a pool was declared with no leaf, its
    growers' share only waits in the reserve, and paying it out later isn't a draw.
 4. **The guarantee.** The rate stops at the advance. If that takes more than the whole reserve, the
    rest is shown as a deficit.
-5. **Carrying.** A credit goes out with the grower's next payment. A debt takes up to
+5. **Odd shillings.** Steps 2 to 4 set the rate as if one grower had all of the pool's leaf, and
+   always had. Each grower then gets weight times rate, rounded up. The reserve pays the odd
+   shillings that this adds, even out of the retained share, past the draw limit or below its
+   minimum. If it's empty, they're shown as a deficit.
+6. **Carrying.** A credit goes out with the grower's next payment. A debt takes up to
    `recover_percent` of each later final share, and nothing from an advance.
 
 ## What's proved and what's tested
@@ -83,20 +87,22 @@ Proved, for every call that returns:
 - **Removed weight** is charged at just the shillings that it added to the grower's payout. If a
   revision only removes weight, by factors up to 1 or by lower weights, no grower's balance falls by
   more than that, and no pool's rate is cut while it has any leaf.
-- **Moved weight can cost more than it earned** ([NOTES.md](NOTES.md) has examples). If some goes
-  to other growers in the pool, rounding their payouts up may cut the rate. While the pool has no
-  less money and no more leaf, that cut costs a grower at most a cent on each kilogram that they
-  still have, rounded up, and a shilling for each reweighed grower after the first two. If the
-  growers on its records average 100 kg or more, the cut is never more than a cent. Neither bound
-  covers weight that goes to another pool.
+- **Moved weight.** If a revision leaves a pool no less income after costs and no more leaf in all,
+  its rate doesn't fall while it has any leaf. No grower then loses more in that pool than the
+  weight taken from them had earned, whoever it went to. A pool that gains leaf may cut its rate.
 - **The declared rate** is the one that you gave, or else the highest that leaves `retain_percent`
-  for the reserve, and never less than the advance. A later gain raises it as far as step 3 allows.
-- **The reserve** is never overdrawn, and a deficit appears only with the reserve empty and the rate
-  at the advance. A book's declaration and policy never change. Measured from those, after any
-  number of revisions, a pool is past its draw limit only for the guarantee, and its growers' rate
-  is cut no further than that limit demands. The reserve never pays for a rate above the declared
-  one, except with the share that it held for a pool that had no leaf.
-- **A pool whose income, costs and leaf are unchanged** keeps its rate and its reserve.
+  for the reserve before the odd shillings, and never less than the advance. A later gain raises it
+  as far as step 3 allows.
+- **The odd shillings** come to less than one for each grower with leaf in the pool, after any
+  number of revisions.
+- **The reserve** is never overdrawn, and a deficit appears only when it's empty. While the rate is
+  above the advance, a deficit is no more than the odd shillings. A book's declaration and policy
+  never change. Measured from those, after any number of revisions, and leaving out the odd
+  shillings: a pool is past its draw limit only for the guarantee, its rate is cut no further than
+  that limit demands, and the reserve never pays for a rate above the declared one, except with the
+  share that it held for a pool that had no leaf.
+- **A pool whose income, costs and total weight are unchanged** keeps its rate. If each grower's
+  weight is unchanged too, it keeps its reserve.
 - **A single change** alters only the records that it names or covers. A default changes only what's
   unpaid on its own lots, and never takes money from one to give it to another.
 - **Balances** start at 0. A revision moves a grower's balance by exactly the change in their

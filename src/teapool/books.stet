@@ -2,15 +2,13 @@
 import ./accounts { Accounts, Payment, Payslip, carry_from, settled_for }
 import ./adjustments { Adjustment, payout, removed_earnings, total_for }
 import ./amounts { max_amount }
-import ./pools {
-  Settlement, Totals, has_due_rate, is_no_heavier, is_only_lighter, keeps_policy, pays_full_rise,
-}
+import ./pools { Settlement, Totals, has_due_rate, is_no_heavier, keeps_policy, pays_full_rise }
 import ./rates { per_shilling }
 import ./records { Change, Records, are_no_heavier, keeps_ids, weight_toward }
 import ./refusals { Refusal }
 import ./season { Delivery, Policy, Season }
 import ./tracing { costs_by_pool, income_by_pool, is_leaf_of, totals_by_pool }
-import ./weighing { total_weight }
+import ./weighing
 
 part guarantee
 
@@ -47,7 +45,7 @@ pub type Book {
   // The reserve keeps nothing that the policy gives to growers, at first or out of a later gain.
   claim every first in @declared { has_due_rate(first, @policy) }
   claim every at, now in @current {
-    identical(now, @declared[at]) or pays_full_rise(now, @declared[at], @policy)
+    now.stands_as(@declared[at]) or pays_full_rise(now, @declared[at], @policy)
   }
   // No id is forgotten, so an event can't be made twice, whatever comes between.
   claim every method {
@@ -80,20 +78,11 @@ pub type PoolRevision {
       -each.for_weight == removed_earnings(@before, @after, each.grower)
     }
   }
-  // Less leaf alone never cuts the rate, so it costs a grower no more than it earned.
-  claim if is_only_lighter(@before, @after) and @after.totals.leaf.values().any(kg => kg > 0) {
-    @after.rate >= @before.rate
-  }
-  claim if is_only_lighter(@before, @after) {
-    every grower: Text {
-      -total_for(@adjustments, grower) <= removed_earnings(@before, @after, grower)
-    }
-  }
   // The same money and the same total weight keep the same rate, whoever has the leaf.
   claim if @after.totals.has_same_sums(@before.totals) { @after.rate == @before.rate }
   // Only less money or more leaf cuts the rate. Otherwise weight that's taken from a grower costs
   // them no more than it earned, whoever it goes to.
-  claim if is_no_heavier(@before, @after) and @after.totals.leaf.values().any(kg => kg > 0) {
+  claim if is_no_heavier(@before, @after) and @after.totals.weight() > 0 {
     @after.rate >= @before.rate
   }
   claim if is_no_heavier(@before, @after) {
@@ -106,10 +95,6 @@ pub fn PoolRevision.is_affected(self) -> Bool { @after.totals != @before.totals 
 
 pub spec fn PoolRevision.has_same_money(self) -> Bool {
   @after.totals.income == @before.totals.income and @after.totals.costs == @before.totals.costs
-}
-
-pub spec fn PoolRevision.weighs_no_more(self) -> Bool {
-  total_weight(@after.totals.leaf.values()) <= total_weight(@before.totals.leaf.values())
 }
 
 // Each grower's adjustment, added up over the pools.
@@ -190,10 +175,8 @@ pub fn Book.revise(edit self, id: Str, changes: [Change]) -> Revision fails Refu
     }
   }
 
-  // One that gives some or all of it to others in the same pool costs no more either.
-  claim if succeeds
-      and changes.all(change => change.is_about_leaf())
-      and result.pools.all(pool => pool.weighs_no_more()) {
+  // Nor does any that leaves each pool no less money and no more leaf, whoever gets the weight.
+  claim if succeeds and result.pools.all(pool => is_no_heavier(pool.before, pool.after)) {
     every grower: Text {
       (old @accounts).balance_of(grower) - @accounts.balance_of(grower)
         <= result.pools.sum(pool => removed_earnings(pool.before, pool.after, grower))
@@ -215,11 +198,12 @@ pub fn Book.revise(edit self, id: Str, changes: [Change]) -> Revision fails Refu
 
   prove if is_removal { changes.all(change => change.is_about_leaf()) }
   prove every pool in revised {
-    if is_removal { is_only_lighter(pool.before, pool.after) }
+    if is_removal { is_no_heavier(pool.before, pool.after) }
   } by {
     tracing.lighter_records_give_less_leaf(
       pool.after.totals.leaf, corrected, pool.before.totals.leaf, @records, pool.before.pool.id,
     )
+    weighing.less_leaf_weighs_less(pool.after.totals.leaf, pool.before.totals.leaf)
   }
 
   proof limits_add_up(revised)
@@ -257,14 +241,7 @@ fn apply_all(edit corrected: Records, changes: [Change]) -> List<Trace> {
 }
 
 proof fn limits_add_up(revised: [PoolRevision]) {
-  claim if every pool in revised { pool.has_same_money() and pool.weighs_no_more() } {
-    every grower: Text {
-      -gain(revised, grower)
-        <= revised.sum(pool => removed_earnings(pool.before, pool.after, grower))
-    }
-  }
-
-  claim if every pool in revised { is_only_lighter(pool.before, pool.after) } {
+  claim if every pool in revised { is_no_heavier(pool.before, pool.after) } {
     every grower: Text {
       -gain(revised, grower)
         <= revised.sum(pool => removed_earnings(pool.before, pool.after, grower))
@@ -292,7 +269,7 @@ fn Book.reopen_all(self, all_totals: [Totals]) -> List<PoolRevision> fails Refus
 
   claim if succeeds {
     every at, pool in result {
-      identical(pool.after, pool.before) or pays_full_rise(pool.after, @declared[at], @policy)
+      pool.after.stands_as(pool.before) or pays_full_rise(pool.after, @declared[at], @policy)
     }
   }
 
@@ -312,14 +289,17 @@ fn reopen(declared: Settlement, before: Settlement, policy: Policy, totals: Tota
     return PoolRevision { before, after: before, adjustments: [] }
   }
 
-  after = pools.revise(declared, policy, totals) catch problem {
+  after = {
+    if totals.has_same_sums(before.totals) {
+      pools.reassign(before, totals)
+    } else {
+      pools.revise(declared, policy, totals)
+    }
+  } catch problem {
     fail :unsettled(before.pool.id, problem)
   }
 
-  proof pools.revisions_make_no_idle_cut(declared, policy, before, after)
-  proof pools.less_leaf_keeps_rate(before, after)
-  proof pools.ample_leaf_loses_a_cent_at_most(before, after)
-  proof pools.moved_leaf_costs_only_rounding(before, after)
+  proof pools.less_leaf_keeps_rate(declared, policy, before, after)
   PoolRevision { before, after, adjustments: adjustments.between(before, after) }
 }
 

@@ -157,6 +157,32 @@ test "a chosen rate isn't refused for an odd shilling" {
   expect declared_with_dan(0, 38.01) fails :unsettled("fine", :unfunded)
 }
 
+// The fine pool has just these deliveries, and declares 30.00.
+fn at_thirty(deliveries: List<Delivery>) -> Book {
+  var given = Season { ..sample_season(), deliveries }
+  given.pools[0].declared_rate = 30
+  Book.declare(given)
+}
+
+test "the same money and weight keep a chosen rate, however little leaf there is" {
+  var book = at_thirty([delivery_by("achieng", 0.55)])
+  _ = book.revise("R1", [reweigh("achieng", 0.25), late_delivery("dan", 0.3)])
+  expect book.fine_pool() == "30.00 pays 17, reserve 63983, deficit 0"
+
+  var empty = at_thirty([])
+  _ = empty.revise("R1", [late_delivery("dan", 0)])
+  expect empty.current[0].rate == 30
+}
+
+// One grower would get 17 shillings for 0.55 kg at either rate. NOTES.md asks the owner about this.
+test "on very little leaf, undoing a correction can raise a chosen rate and add an odd shilling" {
+  var book = at_thirty([delivery_by("achieng", 0.25), delivery_by("dan", 0.3)])
+  _ = book.revise("R1", [reweigh("dan", 1)])
+  _ = book.revise("R2", [reweigh("dan", 0.3)])
+  expect book.fine_pool() == "30.90 pays 18, reserve 63982, deficit 0"
+  expect book.accounts.balances == Map.of_pairs([("dan", 1)])
+}
+
 test "short of the draw limit, the reserve pays for the rounding of weight that moves" {
   var book = Book.declare(sample_season())
   revision = book.revise("R1", [reweigh("D1", 599.7), late_delivery("dalia", 0.3)])

@@ -8,7 +8,12 @@ import ./season { Pool, Season }
 const most_shillings = 100_000_000_000_000
 const most_hundredths = 100 * most_shillings
 
-pub data Model { first: Season, now: Season, payslips: List<Payslip> = [] }
+pub data Model {
+  first: Season,
+  now: Season,
+  reopened: List<Text> = [],  // the pools whose money or total weight a revision has changed
+  payslips: List<Payslip> = [],
+}
 
 pub fn Model.new(given: Season) -> Model { Model { first: given, now: given } }
 
@@ -19,12 +24,19 @@ pub fn Model.revise(edit self, changes: [Change]) -> Bool {
     if not make(edit corrected, change) { return false }
   }
 
-  outcomes = Model { first: @first, now: corrected }.outcomes()
+  var reopened = copy @reopened
+  for pool in corrected.pools {
+    if Tally(corrected, pool.id).sums() != Tally(@now, pool.id).sums() {
+      reopened.push_unique(pool.id)
+    }
+  }
+
+  outcomes = Model { first: @first, now: corrected, reopened }.outcomes()
   weights = outcomes.flat_map(each => each.tally.weights.values())
   if weights.any(weight => weight > most_hundredths) { return false }
   if outcomes.sum(each => each.tally.bill_at(each.rate)) > most_shillings { return false }
 
-  @now = corrected
+  (@now, @reopened) = (corrected, reopened)
   true
 }
 
@@ -155,16 +167,15 @@ pub fn pay_for(weight: Int, rate: Int) -> Int { Int((i128(weight) * rate + 9999)
 
 fn Tally.bill_at(self, rate: Int) -> Int { @weights.values().sum(weight => pay_for(weight, rate)) }
 
-fn Tally.left_at(self, rate: Int) -> Int { @income - @costs - @bill_at(rate) }
+pub fn Tally.leaf(self) -> Int { @weights.values().sum() }
 
-// Comes down a cent at a time from the rate that ignores rounding.
+fn Tally.sums(self) -> (Int, Int, Int) { (@income, @costs, @leaf()) }
+
+// As if one grower had all the leaf.
+fn Tally.left_at(self, rate: Int) -> Int { @income - @costs - pay_for(@leaf(), rate) }
+
 fn Tally.rate_leaving(self, kept: Int) -> Int {
-  leaf = @weights.values().sum()
-  if leaf == 0 or @left_at(0) < kept { return 0 }
-
-  var rate = (@left_at(0) - kept) * 10_000 / leaf
-  while @left_at(rate) < kept { rate -= 1 }
-  rate
+  if @leaf() == 0 or @left_at(0) < kept { 0 } else { (@left_at(0) - kept) * 10_000 / @leaf() }
 }
 
 pub data Outcome { tally: Tally, rate: Int, reserve: Int, deficit: Int }
@@ -184,11 +195,7 @@ pub fn Model.outcome(self, pool: Pool) -> Outcome {
   (first, now) = (Tally(@first, pool.id), Tally(@now, pool.id))
   declared = @declared_rate(pool, first)
   left_over = max(first.left_at(declared), -pool.reserve)
-  put_by = if first.weights.values().sum() > 0 {
-    left_over
-  } else {
-    min(left_over, @retained(first))
-  }
+  put_by = if first.leaf() > 0 { left_over } else { min(left_over, @retained(first)) }
 
   spare = max(pool.reserve + put_by - pool.minimum_reserve, 0)
   allowance = spare * @first.policy.draw_percent.units / 10_000
@@ -197,8 +204,9 @@ pub fn Model.outcome(self, pool: Pool) -> Outcome {
   if pool.declared_rate is not none { rate = min(rate, now.rate_leaving(left_over)) }
   if rate < declared { rate = min(declared, now.rate_leaving(put_by - allowance)) }
   rate = max(rate, pool.advance_rate.units)
+  if not @reopened.has(pool.id) { rate = declared }
 
-  left = pool.reserve + now.left_at(rate)
+  left = pool.reserve + now.income - now.costs - now.bill_at(rate)
   Outcome { tally: now, rate, reserve: max(left, 0), deficit: max(-left, 0) }
 }
 

@@ -1,22 +1,32 @@
 // Settles one quality pool: its rate, its growers' payouts, its reserve and any deficit.
 import ./amounts { Kg, Percent, Rate, Shillings, max_amount, percent_of }
-import ./rates { best_rate, bill, bill_within, can_pay, earned, earnings, per_shilling }
+import ./rates {
+  PoolWeight, best_rate, bill, bill_within, can_pay, earned, earnings, per_shilling, value_of,
+  weigh,
+}
 import ./season { Policy, Pool }
-import ./weighing { Leaf, nobody_has_more, reweighed_count, total_weight, weight_in }
+import ./weighing { Leaf, weight_in }
 
-part less_leaf, moved_leaf
+part less_leaf
 
 // All that the records say about one pool.
 pub data Totals { income: Shillings, costs: Shillings, leaf: Leaf }
 
 pub fn Totals.net(self) -> Int { @income - @costs }
 
+// A rate goes by this, and never by how the leaf is divided among growers.
+internal fn Totals.weight(self) -> PoolWeight { weigh(@leaf.values()) }
+
 // Whether the money and the total weight are the same, whoever has the leaf.
-pub spec fn Totals.has_same_sums(self, other: Totals) -> Bool {
-  @income == other.income
-    and @costs == other.costs
-    and total_weight(@leaf.values()) == total_weight(other.leaf.values())
+internal fn Totals.has_same_sums(self, other: Totals) -> Bool {
+  @income == other.income and @costs == other.costs and @weight() == other.weight()
 }
+
+// What a rate would leave over if one grower had all the leaf. The reserve policy judges this.
+spec fn Totals.left_at(self, rate: Int) -> Int { @net() - earned(@weight(), rate) }
+
+// Less than a shilling for each grower who has leaf.
+spec fn Totals.most_odd_shillings(self) -> Int { max(@leaf.values().count(kg => kg > 0) - 1, 0) }
 
 pub table PoolProblem | message: Str {
   below_advance       | "its declared rate is below its guaranteed advance"
@@ -36,13 +46,24 @@ pub type Settlement {
   claim @payouts + @totals.costs + @reserve_movement == @totals.income + @deficit
   claim @payouts == bill(@totals.leaf.values(), @rate.units)
   claim @rate >= @pool.advance_rate
-  // The reserve is never overdrawn. A deficit is the last resort, and only pays what's guaranteed.
+  claim 0 <= odd_shillings(@totals, @rate) <= @totals.most_odd_shillings()
+  // The reserve is never overdrawn. A deficit is the last resort, and only pays what's guaranteed
+  // or the odd shillings.
   claim @pool.reserve + @reserve_movement >= 0 and @deficit >= 0
-  claim if @deficit > 0 {
-    @pool.reserve + @reserve_movement == 0 and @rate == @pool.advance_rate
-  }
+  claim if @deficit > 0 { @pool.reserve + @reserve_movement == 0 }
+  claim if @rate > @pool.advance_rate { @deficit <= odd_shillings(@totals, @rate) }
+
+// What it adds to round up each grower's payout, and not just the whole pool's.
+spec fn odd_shillings(totals: Totals, rate: Rate) -> Int {
+  bill(totals.leaf.values(), rate.units) - earned(totals.weight(), rate.units)
+}
 
 pub fn Settlement.closing_reserve(self) -> Int { @pool.reserve + @reserve_movement }
+
+// Whether a pool pays the same rate on the same sums, though its leaf may have changed hands.
+pub spec fn Settlement.stands_as(self, earlier: Settlement) -> Bool {
+  @rate == earlier.rate and @totals.has_same_sums(earlier.totals)
+}
 
 pub fn Settlement.kg_of(self, grower: Str) -> Kg {
   claim result.units == weight_in(@totals.leaf, grower)
@@ -73,10 +94,10 @@ pub fn Settlement.advance_to(self, grower: Str) -> Int {
 pub spec fn has_due_rate(first: Settlement, policy: Policy) -> Bool {
   if first.pool.declared_rate is some(given) { return first.rate == given }
 
-  (weights, net) = (first.totals.leaf.values(), first.totals.net())
-  retained = max(net, 0) * policy.retain_percent.units / 10_000
-  (first.rate == first.pool.advance_rate or first.reserve_movement >= retained)
-    and not (weights.any(kg => kg > 0) and net - bill(weights, first.rate.units + 1) >= retained)
+  (totals, rate) = (first.totals, first.rate.units)
+  retained = max(totals.net(), 0) * policy.retain_percent.units / 10_000
+  (first.rate == first.pool.advance_rate or totals.left_at(rate) >= retained)
+    and not (totals.weight() > 0 and totals.left_at(rate + 1) >= retained)
 }
 
 // The season's first settlement: at the rate that was declared, or else the best that the policy
@@ -85,12 +106,11 @@ pub fn declare(pool: Pool, policy: Policy, take totals: Totals) -> Settlement {
   claim if succeeds { result.pool == pool and identical(result.totals, old totals) }
   claim if succeeds { has_due_rate(result, policy) }
 
-  weights = totals.leaf.values()
-  net = totals.net()
+  (weight, net) = (totals.weight(), totals.net())
   rate =
-    pool.declared_rate else max(pool.advance_rate, best_rate(weights, net - retention(policy, net)))
+    pool.declared_rate else max(pool.advance_rate, best_rate(weight, net - retention(policy, net)))
   if rate < pool.advance_rate { fail PoolProblem.below_advance }
-  if rate > pool.advance_rate and not can_pay(weights, rate, net + pool.reserve) {
+  if rate > pool.advance_rate and not can_pay(weight, rate, net + pool.reserve) {
     fail PoolProblem.unfunded
   }
 
@@ -99,32 +119,41 @@ pub fn declare(pool: Pool, policy: Policy, take totals: Totals) -> Settlement {
 
 // Whether a pool stands where the reserve policy lets revisions take it from its declaration.
 pub spec fn keeps_policy(now: Settlement, declared: Settlement, policy: Policy) -> Bool {
-  weights = now.totals.leaf.values()
+  (totals, rate) = (now.totals, now.rate.units)
 
-  // Only the guarantee draws more from the reserve than the policy allows.
+  // Apart from the odd shillings, only the guarantee draws more than the policy allows.
   is_draw_allowed = now.rate == declared.pool.advance_rate
-    or is_within_limit(now.reserve_movement, declared, policy)
+    or is_within_limit(totals.left_at(rate), declared, policy)
 
   // Growers lose no more than they must: one more cent on a cut rate would draw too much.
   is_cut_too_deep = now.rate < declared.rate
-    and weights.any(kg => kg > 0)
-    and is_within_limit(now.totals.net() - bill(weights, now.rate.units + 1), declared, policy)
+    and totals.weight() > 0
+    and is_within_limit(totals.left_at(rate + 1), declared, policy)
 
-  // The reserve never pays for a rate above the declared one.
-  is_rise_funded = now.rate <= declared.rate
-    or allows_rise(now.reserve_movement, now.totals.net(), declared, policy)
+  // The reserve never pays for a rate above the declared one, again apart from the odd shillings.
+  is_rise_funded =
+    now.rate <= declared.rate or allows_rise(totals.left_at(rate), totals.net(), declared, policy)
 
   now.pool == declared.pool and is_draw_allowed and not is_cut_too_deep and is_rise_funded
+}
+
+// What a declaration moved to the reserve before its odd shillings. If they counted, whose leaf it
+// was then would shift the draw limit, and so the later rates.
+fn declared_movement(declared: Settlement) -> Int {
+  claim result == max(declared.totals.left_at(declared.rate.units), -declared.pool.reserve)
+
+  left = declared.totals.net() - Int(value_of(declared.totals.weight(), declared.rate))
+  max(left, -declared.pool.reserve)
 }
 
 // What a declaration gave the reserve to keep. If the pool had no leaf, the growers' share went
 // there too, but only to wait for their deliveries.
 spec fn set_aside(declared: Settlement, policy: Policy) -> Int {
-  claim -declared.pool.reserve <= result <= declared.reserve_movement
+  claim -declared.pool.reserve <= result <= declared_movement(declared)
 
   net = declared.totals.net()
-  if net <= 0 or declared.totals.leaf.values().any(kg => kg > 0) {
-    declared.reserve_movement
+  if net <= 0 or declared.totals.weight() > 0 {
+    declared_movement(declared)
   } else {
     net * policy.retain_percent.units / 10_000
   }
@@ -140,15 +169,14 @@ spec fn is_within_limit(movement: Int, declared: Settlement, policy: Policy) -> 
 // Whether the reserve gets both what was declared and what the policy retains of `net`.
 spec fn allows_rise(movement: Int, net: Int, declared: Settlement, policy: Policy) -> Bool {
   movement >= set_aside(declared, policy)
-    and (declared.pool.declared_rate is none or movement >= declared.reserve_movement)
+    and (declared.pool.declared_rate is none or movement >= declared_movement(declared))
     and (movement + 1) * 10_000 > max(net, 0) * policy.retain_percent.units
 }
 
 // Whether a pool that has leaf pays as much of a rise as the policy allows.
 pub spec fn pays_full_rise(now: Settlement, declared: Settlement, policy: Policy) -> Bool {
-  (weights, net) = (now.totals.leaf.values(), now.totals.net())
-  not (weights.any(kg => kg > 0)
-    and allows_rise(net - bill(weights, now.rate.units + 1), net, declared, policy))
+  not (now.totals.weight() > 0
+    and allows_rise(now.totals.left_at(now.rate.units + 1), now.totals.net(), declared, policy))
 }
 
 // Settles a pool again, on corrected totals. It starts from the declaration and not from the last
@@ -167,8 +195,17 @@ pub fn revise(declared: Settlement, policy: Policy, totals: Totals) -> Settlemen
   settle(declared.pool, totals, revised_rate(declared, policy, totals))
 }
 
+// Pays the same rate on leaf that has only changed hands. Working the rate out again could raise
+// it, where there's so little leaf that another cent would cost nothing.
+pub fn reassign(before: Settlement, totals: Totals) -> Settlement {
+  proved require totals.has_same_sums(before.totals)
+
+  settle(before.pool, totals, before.rate)
+}
+
 fn revised_rate(declared: Settlement, policy: Policy, totals: Totals) -> Rate {
-  spec left = totals.net() - bill(totals.leaf.values(), result.units)
+  spec left = totals.left_at(result.units)
+  spec left_at_next_cent = totals.left_at(result.units + 1)
 
   claim result >= declared.pool.advance_rate
   claim if result > declared.pool.advance_rate {
@@ -176,43 +213,31 @@ fn revised_rate(declared: Settlement, policy: Policy, totals: Totals) -> Rate {
   }
 
   claim if result > declared.rate { allows_rise(left, totals.net(), declared, policy) }
-  claim if result < declared.rate and totals.leaf.values().any(kg => kg > 0) {
-    not is_within_limit(
-      totals.net() - bill(totals.leaf.values(), result.units + 1),
-      declared,
-      policy,
-    )
+  claim if result < declared.rate and totals.weight() > 0 {
+    not is_within_limit(left_at_next_cent, declared, policy)
   }
 
-  claim if totals.leaf.values().any(kg => kg > 0) {
-    not allows_rise(
-      totals.net() - bill(totals.leaf.values(), result.units + 1),
-      totals.net(),
-      declared,
-      policy,
-    )
+  claim if totals.weight() > 0 {
+    not allows_rise(left_at_next_cent, totals.net(), declared, policy)
   }
 
-  weights = totals.leaf.values()
-  net = totals.net()
-  kept = declared.reserve_movement - share_awaiting_leaf(declared.totals, policy)
+  (weight, net) = (totals.weight(), totals.net())
+  movement = declared_movement(declared)
+  kept = movement - share_awaiting_leaf(declared.totals, policy)
   prove kept == set_aside(declared, policy)
   spare = max(declared.pool.reserve + kept - declared.pool.minimum_reserve, 0)
   allowance = percent_of(spare, policy.draw_percent)
 
   // The share that waited pays for a rate that the cooperative chose, but doesn't raise it.
-  kept_in_rise = if declared.pool.declared_rate is none { kept } else { declared.reserve_movement }
-  unaided = best_rate(weights, net - max(kept_in_rise, retention(policy, net)))
-  with_reserve = best_rate(weights, net - kept + allowance)
-  rate = max(declared.pool.advance_rate, max(unaided, min(with_reserve, declared.rate)))
-  proof bill_grows(weights, with_reserve.units + 1, rate.units + 1)
-  proof bill_grows(weights, unaided.units + 1, rate.units + 1)
-  rate
+  kept_in_rise = if declared.pool.declared_rate is none { kept } else { movement }
+  unaided = best_rate(weight, net - max(kept_in_rise, retention(policy, net)))
+  with_reserve = best_rate(weight, net - kept + allowance)
+  max(declared.pool.advance_rate, max(unaided, min(with_reserve, declared.rate)))
 }
 
 // A pool that's declared with no leaf has nobody to pay, so its reserve holds the growers' share.
 fn share_awaiting_leaf(totals: Totals, policy: Policy) -> Int {
-  if totals.leaf.values().any(kg => kg > 0) { return 0 }
+  if totals.weight() > 0 { return 0 }
   max(totals.net(), 0) - retention(policy, totals.net())
 }
 
@@ -221,11 +246,11 @@ fn retention(policy: Policy, net: Int) -> Int { percent_of(max(net, 0), policy.r
 // Pays the rate. The reserve takes what's left over, or makes up as much as it can of what's short.
 fn settle(pool: Pool, take totals: Totals, rate: Rate) -> Settlement {
   proved require rate >= pool.advance_rate
-  proved require rate == pool.advance_rate
-    or bill(totals.leaf.values(), rate.units) <= totals.net() + pool.reserve
+  proved require rate == pool.advance_rate or totals.left_at(rate.units) >= -pool.reserve
   claim fails == (bill((old totals).leaf.values(), rate.units) > max_amount)
 
   payouts = bill_within(totals.leaf.values(), rate, max_amount) else fail PoolProblem.too_large
+  proof rates.bill_is_near_value(totals.leaf.values(), rate.units)
   left = totals.net() - payouts
   reserve_movement = max(left, -pool.reserve)
   Settlement { pool, totals, rate, payouts, reserve_movement, deficit: reserve_movement - left }

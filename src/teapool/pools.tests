@@ -50,6 +50,15 @@ test "a guarantee that's too large to count is refused" {
   expect declare(fine, usual, earning(0, ann: 100_000_000_000_000)) fails :too_large
 }
 
+test "a pool may have more leaf than any one grower could" {
+  heaviest: Kg = 100_000_000_000_000
+  leaf = Map.of(List.filled_by(2000, n => n), n => ("grower {n}", heaviest))
+  declared =
+    declare(Pool { ..fine, advance_rate: 0 }, usual, Totals { income: 500, costs: 0, leaf })
+  expect revise(declared, usual, Totals { income: 900, costs: 0, leaf }).outcome()
+    == "rate 0.00, reserve 4900, deficit 0"
+}
+
 // The declaration pays 54.00 and leaves 10,000 in the reserve, of which revisions may draw 4,000.
 fn revised(totals: Totals) -> Text {
   revise(declare(fine, usual, earning(70_000)), usual, totals).outcome()

@@ -15,12 +15,34 @@ pub spec fn earned(weight: Int, rate: Int) -> Int {
 // What it costs to pay a rate to growers who have these weights.
 pub spec fn bill(weights: [Kg], rate: Int) -> Int { weights.sum(kg => earned(kg.units, rate)) }
 
+pub spec fn total_weight(weights: [Kg]) -> Int {
+  claim result >= 0 and (result > 0) == weights.any(kg => kg > 0)
+
+  weights.sum(kg => kg.units)
+}
+
+// All of a pool's leaf, in a weight's units. It can be more than a Kg holds.
+pub type PoolWeight = i128 where 0 <= it
+
+pub fn weigh(weights: [Kg]) -> PoolWeight {
+  claim result == total_weight(weights)
+
+  var total: i128 = 0
+  for kg in weights { total += kg.units }
+  total
+}
+
 // A grower's payout. It's rounded up, since rounding down could pay less than the guarantee.
 pub fn earnings(kg: Kg, rate: Rate) -> i128 {
   claim result == earned(kg.units, rate.units)
   claim (result - 1) * per_shilling < kg.units * rate.units <= result * per_shilling
 
-  (i128(kg.units) * rate.units + per_shilling - 1) / per_shilling
+  value_of(kg.units, rate)
+}
+
+// The payout of a grower who had all of this leaf.
+pub fn value_of(weight: PoolWeight, rate: Rate) -> i128 {
+  (weight * rate.units + per_shilling - 1) / per_shilling
 }
 
 // All of the growers' payouts at this rate, or none if they come to more than the limit.
@@ -40,37 +62,30 @@ pub fn bill_within(weights: [Kg], rate: Rate, limit: Int) -> Int? {
   if total > limit { none } else { Int(total) }
 }
 
-// Whether a budget covers every grower's payout at this rate, however high the rate is.
-pub fn can_pay(weights: [Kg], rate: Rate, budget: Int) -> Bool {
-  claim result == (bill(weights, rate.units) <= budget)
+// Whether a budget covers a pool's leaf at this rate, however high the rate is.
+pub fn can_pay(weight: PoolWeight, rate: Rate, budget: Int) -> Bool {
+  require budget <= max_budget
+  claim result == (earned(weight, rate.units) <= budget)
 
-  bill_within(weights, rate, budget) is not none
+  budget >= 0 and (weight == 0 or rate <= best_rate(weight, budget))
 }
 
 // The highest rate that a budget covers. It's 0 if there's no money or no leaf.
-pub fn best_rate(weights: [Kg], budget: Int) -> Rate {
+pub fn best_rate(weight: PoolWeight, budget: Int) -> Rate {
   require budget <= max_budget
-  claim result == 0 or bill(weights, result.units) <= budget
-  claim if weights.any(kg => kg > 0) {
-    bill(weights, result.units + 1) > budget
-  } else {
-    result == 0
-  }
+  claim result == 0 or earned(weight, result.units) <= budget
+  claim if weight > 0 { earned(weight, result.units + 1) > budget } else { result == 0 }
 
-  heaviest = weights.max() else return 0
-  if heaviest == 0 or budget < 0 { return 0 }
+  if weight == 0 or budget < 0 { return 0 }
+  PerKg.units(Int(i128(budget) * per_shilling / weight))
+}
 
-  // Each payout is rounded by itself, so dividing the budget by the total weight could overspend.
-  // The search starts below a rate at which one grower alone would cost too much.
-  var payable = 0, too_high = budget * per_shilling / heaviest.units + 1
-  while too_high - payable > 1 {
-    // The answer stays between the two ends.
-    invariant payable == 0 or bill(weights, payable) <= budget
-    invariant bill(weights, too_high) > budget
+// Rounding each payout up adds less than a shilling for each grower who has leaf.
+pub proof fn bill_is_near_value(weights: [Kg], rate: Int) {
+  require rate >= 0
+  claim 0
+    <= bill(weights, rate) * per_shilling - total_weight(weights) * rate
+    <= (per_shilling - 1) * weights.count(kg => kg > 0)
 
-    middle = payable + (too_high - payable) / 2
-    if can_pay(weights, PerKg.units(middle), budget) { payable = middle } else { too_high = middle }
-  }
-
-  PerKg.units(payable)
+  if weights.size > 0 { bill_is_near_value(weights[..weights.size - 1], rate) }
 }

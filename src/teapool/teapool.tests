@@ -219,6 +219,7 @@ fn Trial.expect_agreement(self) {
     (found, expected) = (@book.current[at], @plain.outcome(pool))
     expect found.totals.income == expected.tally.income
     expect found.totals.costs == expected.tally.costs
+    expect found.rate.units == expected.rate
     expect Grower.all.map(grower => found.payout_to(grower.name))
       == Grower.all.map(grower => expected.payout_to(grower.name))
     expect (found.closing_reserve(), found.deficit) == (expected.reserve, expected.deficit)
@@ -314,7 +315,7 @@ test "weight that goes to another grower costs just what it earned, and moves no
     before = trial.plain.outcomes()
     revision = trial.revise(gift.steps(trial.plain.now)) else panic("a gift is sound")
     for at, after in trial.plain.outcomes() {
-      expect after.tally.weights.values().sum() == before[at].tally.weights.values().sum()
+      expect after.tally.leaf() == before[at].tally.leaf()
       expect revision.pools[at].after.rate == revision.pools[at].before.rate
       for each in revision.pools[at].adjustments {
         expect -each.amount == earned_by_removed(before[at], after, each.grower)
@@ -373,7 +374,7 @@ test "a chosen rate is accepted up to the pool's money over its total weight" (w
   var given = world.season()
   fine = Model(given).outcome(given.pools[0]).tally
   money = fine.income - fine.costs + world.fine.reserve
-  highest = max(money * 10_000 / fine.weights.values().sum(), world.fine.advance)
+  highest = max(money * 10_000 / fine.leaf(), world.fine.advance)
 
   given.pools[0].declared_rate = PerKg.units(highest)
   expect_only_odd_shillings(Book.declare(given), Book.declare(all_for_ann(given)))
@@ -433,21 +434,27 @@ test "a rate that was declared on no leaf is paid as far as the policy's own wou
   expect min(declared_rate, by_policy.rate) <= late.current[0].rate <= declared_rate
 }
 
-test "undoing a default and a correction leaves nobody owed or owing" (
+test "undoing a default and a correction restores the rate, or one that's worth the same" (
   world: World,
   buyer: Buyer,
   paid: WholePercent,
   kept: WholePercent,
 ) {
-  first = world.season()
-  var book = Book.declare(first)
-  _ = book.revise(
-    "made",
-    [Step.unpaid(buyer, paid), Step.lighten(0, kept)].map(step => step.change(first, "unused")),
-  )
-  _ = book.revise(
-    "undone",
-    [Step.unpaid(buyer, 100), Step.lighten(0, 100)].map(step => step.change(first, "unused")),
-  )
-  expect book.accounts.balances.all((_, balance) => balance == 0)
+  var trial = Trial(world)
+  weight = trial.plain.now.deliveries[0].kg.units
+  _ = trial.revise([:unpaid(buyer, paid), :lighten(0, kept)]) else panic("both are sound")
+  _ = trial.revise([:unpaid(buyer, 100), :move(0, weight, none, none)]) else panic("both are sound")
+  trial.expect_agreement()
+  expect trial.book.current[1] == trial.book.declared[1]
+
+  (declared, now) = (trial.book.declared[0], trial.book.current[0])
+  leaf = Int(now.totals.weight())
+  if now.rate == declared.rate {
+    expect trial.book.accounts.balances.all((_, balance) => balance == 0)
+  } else {
+    // On less than 100 kg, a higher rate may pay a single grower the same shillings.
+    expect declared.pool.declared_rate is not none and leaf < 10_000
+    expect pay_for(leaf, now.rate.units) == pay_for(leaf, declared.rate.units)
+    expect trial.book.accounts.balances.all((_, balance) => 0 <= balance <= 1)
+  }
 }

@@ -93,6 +93,9 @@ Proved, for every call that returns:
 - **The declared rate** is the one that you gave, or else the highest that leaves `retain_percent`
   for the reserve before the odd shillings, and never less than the advance. A later gain raises it
   as far as step 3 allows.
+- **Whose leaf it is** has no say when a rate is worked out. Pools on the same terms, with the same
+  money and total weight, declare the same rate, and a `declared_rate` is refused as unfunded in all
+  or in none. If a revision then takes them to the same new money and weight, they get the same rate.
 - **The odd shillings** come to less than one for each grower with leaf in the pool, after any
   number of revisions.
 - **The reserve** is never overdrawn, and a deficit appears only when it's empty. While the rate is
@@ -120,9 +123,9 @@ Only tested:
 - reading and printing.
 
 The tests run generated seasons, revisions and payment runs beside a plain model, which keeps its
-own records. They also run a season of a million deliveries, which takes about two seconds and
-850 MB with three revisions. Each revision goes through all the records, so put many corrections in
-one. Each `correct_center` still goes through all the deliveries, so at that size a thousand of them
-take about 17 seconds.
+own records, and beside a book in which one grower has all the leaf. They also run a season of a
+million deliveries, which takes about two seconds and 850 MB with three revisions. Each revision goes
+through all the records, so put many corrections in one. Each `correct_center` still goes through all
+the deliveries, so at that size a thousand of them take about 17 seconds.
 
 Ranges, ids and references between records are checked at run time, as they come in.

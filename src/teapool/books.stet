@@ -284,8 +284,14 @@ fn Book.reopen_all(self, all_totals: [Totals]) -> List<PoolRevision> fails Refus
 fn reopen(declared: Settlement, before: Settlement, policy: Policy, totals: Totals) -> PoolRevision
     fails Refusal {
   proved require keeps_policy(before, declared, policy)
+  claim if succeeds and not totals.has_same_sums(before.totals) {
+    result.after.rate == pools.revised_rate(declared, policy, totals)
+  }
 
   if totals == before.totals {
+    // Equal maps may list their growers in another order.
+    proof weighing.less_leaf_weighs_less(totals.leaf, before.totals.leaf)
+    proof weighing.less_leaf_weighs_less(before.totals.leaf, totals.leaf)
     return PoolRevision { before, after: before, adjustments: [] }
   }
 

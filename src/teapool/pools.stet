@@ -7,7 +7,7 @@ import ./rates {
 import ./season { Policy, Pool }
 import ./weighing { Leaf, weight_in }
 
-part less_leaf
+part less_leaf, whose_leaf
 
 // All that the records say about one pool.
 pub data Totals { income: Shillings, costs: Shillings, leaf: Leaf }
@@ -93,11 +93,12 @@ pub fn Settlement.advance_to(self, grower: Str) -> Int {
 // rate that leaves the policy's retention, or else the advance.
 pub spec fn has_due_rate(first: Settlement, policy: Policy) -> Bool {
   if first.pool.declared_rate is some(given) { return first.rate == given }
+  if first.totals.weight() == 0 { return first.rate == first.pool.advance_rate }
 
   (totals, rate) = (first.totals, first.rate.units)
   retained = max(totals.net(), 0) * policy.retain_percent.units / 10_000
   (first.rate == first.pool.advance_rate or totals.left_at(rate) >= retained)
-    and not (totals.weight() > 0 and totals.left_at(rate + 1) >= retained)
+    and totals.left_at(rate + 1) < retained
 }
 
 // The season's first settlement: at the rate that was declared, or else the best that the policy
@@ -105,6 +106,12 @@ pub spec fn has_due_rate(first: Settlement, policy: Policy) -> Bool {
 pub fn declare(pool: Pool, policy: Policy, take totals: Totals) -> Settlement {
   claim if succeeds { result.pool == pool and identical(result.totals, old totals) }
   claim if succeeds { has_due_rate(result, policy) }
+
+  // A chosen rate is never refused for the odd shillings.
+  claim (fails PoolProblem.unfunded)
+    == (pool.declared_rate is some(given)
+      and given > pool.advance_rate
+      and (old totals).left_at(given.units) < -pool.reserve)
 
   (weight, net) = (totals.weight(), totals.net())
   rate =
@@ -135,6 +142,17 @@ pub spec fn keeps_policy(now: Settlement, declared: Settlement, policy: Policy) 
     now.rate <= declared.rate or allows_rise(totals.left_at(rate), totals.net(), declared, policy)
 
   now.pool == declared.pool and is_draw_allowed and not is_cut_too_deep and is_rise_funded
+}
+
+// The same limit on the figures that are shown. Unless it's for the guarantee, a pool passes it by
+// less than a shilling for each grower who has leaf, counting any deficit.
+pub proof fn only_rounding_passes_limit(now: Settlement, declared: Settlement, policy: Policy) {
+  require keeps_policy(now, declared, policy), now.rate > now.pool.advance_rate
+  claim is_within_limit(
+    now.reserve_movement - now.deficit + now.totals.most_odd_shillings(),
+    declared,
+    policy,
+  )
 }
 
 // What a declaration moved to the reserve before its odd shillings. If they counted, whose leaf it
@@ -203,7 +221,7 @@ pub fn reassign(before: Settlement, totals: Totals) -> Settlement {
   settle(before.pool, totals, before.rate)
 }
 
-fn revised_rate(declared: Settlement, policy: Policy, totals: Totals) -> Rate {
+pub fn revised_rate(declared: Settlement, policy: Policy, totals: Totals) -> Rate {
   spec left = totals.left_at(result.units)
   spec left_at_next_cent = totals.left_at(result.units + 1)
 

@@ -58,4 +58,5 @@
 - When a sum is split, odd shillings go to the largest remainders, and on a tie to the earlier part.
 - Ids are compared exactly, and there's no list of growers, so a new spelling is a new grower.
 - An amount or a weight above 100 trillion is refused, and so is a total above that of a pool's
-  income, costs or made tea, of a grower's leaf in a pool, or of the season's payouts.
+  income, costs or made tea, of a grower's leaf in a pool, or of the season's payouts with their
+  odd shillings.

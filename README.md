@@ -95,7 +95,7 @@ Proved, for every call that returns:
   as far as step 3 allows.
 - **Whose leaf it is** has no say when a rate is worked out. Pools on the same terms, with the same
   money and total weight, declare the same rate, and a `declared_rate` is refused as unfunded in all
-  or in none. If a revision then takes them to the same new money and weight, they get the same rate.
+  or in none. If a revision then takes them to the same new money and weight, their rates agree.
 - **The odd shillings** come to less than one for each grower with leaf in the pool, after any
   number of revisions.
 - **The reserve** is never overdrawn, and a deficit appears only when it's empty. While the rate is
@@ -124,8 +124,8 @@ Only tested:
 
 The tests run generated seasons, revisions and payment runs beside a plain model, which keeps its
 own records, and beside a book in which one grower has all the leaf. They also run a season of a
-million deliveries, which takes about two seconds and 850 MB with three revisions. Each revision goes
-through all the records, so put many corrections in one. Each `correct_center` still goes through all
-the deliveries, so at that size a thousand of them take about 17 seconds.
+million deliveries, which takes about two seconds and 850 MB with three revisions. Each revision
+goes through all the records, so put many corrections in one. Each `correct_center` still goes
+through all the deliveries, so at that size a thousand of them take about 17 seconds.
 
 Ranges, ids and references between records are checked at run time, as they come in.

@@ -352,7 +352,7 @@ fn expect_only_odd_shillings(book: Book, alone: Book) {
   }
 }
 
-test "every rate is the one that a single grower would get, and the reserve pays the odd shillings" (
+test "every rate is what a single grower would get, and the reserve pays the odd shillings" (
   world: World,
   revisions: List<(Few<Step>, Gift)>,
 ) {

@@ -1,11 +1,11 @@
 # Notes
 
 ## Open questions for the owner
-- **Should undoing a correction bring back a `declared_rate` exactly?** Assumed not, since a single
-  grower's rate didn't come back exactly, and rule 8 goes by that. In a pool of under 100 kg it may
-  come back some cents higher, where that would pay a single grower the same shillings. With several
-  growers, each may then gain an odd shilling. 0.25 kg and 0.3 kg, declared at 30.00, come back at
-  30.90, and the second grower gets 10 in place of 9.
+- **Should a season that gives its own `reserve` take a `bring_forward` for that pool?** Assumed so,
+  since any book accepts one. But a handover doesn't say whether it's a season's first. If the
+  reserve was copied by hand, and the first handover then comes in as an event, it's counted twice.
+- **Should a close be refused if it hands over an amount past 100 trillion?** Assumed not, since the
+  limit is on what's brought in. No book can then take that handover.
 
 ## Rules that must always hold
 1. In every pool, grower payouts, costs and the reserve's movement equal its income to the shilling,
@@ -21,10 +21,17 @@
 5. A change leaves alone the pools that it doesn't reach.
 6. My adjustment is exactly the change in my payout. It reaches my next payments once, with no
    shilling lost, and never cuts into an advance.
-7. A revision or a payment run that's refused changes nothing.
+7. An event that's refused changes nothing.
 8. A pool's rate is the one that it would have if one grower had all of its leaf, and always had. A
    revision that leaves its income, costs and total weight as they were leaves its rate as it was.
 9. A default or a recovery never takes money from one lot and gives it to another.
+10. Putting the records back as they were restores every payout. A rate is above a `declared_rate`
+    only while the pool has more income after costs, or less leaf, than when it was declared.
+11. No shilling is lost or counted twice between seasons, for any grower or pool, however often a
+    season is revised and closed. A handover can't come in twice, or return to the book that made it.
+12. Nothing brought forward cuts into an advance or overdraws a reserve.
+13. What a later handover adds to a reserve changes no rate or draw limit, now or later.
+14. A closed book makes no payments.
 
 ## Other rules that a user would notice
 - Advances are taken to have been paid in full, at the pool's one rate, on the recorded weight. So
@@ -54,9 +61,18 @@
   money, shows its rate as the advance.
 - If a pool is declared with no leaf, only `retain_percent` of that income counts as the reserve's.
   The rest pays leaf that's recorded later, at the `declared_rate` or else the policy's.
-- Putting the records back as they were restores every payout, except as the open question says.
 - When a sum is split, odd shillings go to the largest remainders, and on a tie to the earlier part.
 - Ids are compared exactly, and there's no list of growers, so a new spelling is a new grower.
 - An amount or a weight above 100 trillion is refused, and so is a total above that of a pool's
   income, costs or made tea, of a grower's leaf in a pool, or of the season's payouts with their
   odd shillings.
+- That limit also covers, in either direction, each amount in a handover that's brought in, and the
+  sum of all that a book has been brought for one pool or grower, the opening handover included.
+  Payments and closes don't reset that sum. A cost that's brought counts toward the pool's costs.
+- A handover has to give its `id`, `pools` and `balances`, and no grower's name may be blank. One
+  that's brought in is shown as it was given, in its own order and with any zeros.
+- A pool that `brought_forward` names can't give a `reserve`, even if its amount is 0. A pool that it
+  doesn't name keeps its own.
+- A later negative amount never takes back the opening reserve. It's a cost, under the draw limit.
+- What a handover adds to a reserve isn't a movement, but spending it on a deficit is.
+- A closed book passes on what it's brought, in its next handover.

@@ -62,8 +62,9 @@ A payment has a `grower`, an `advance`? and a `final_share`?.
    that the rest pays on the pool's total weight. The reserve takes what's left.
 3. **Revising.** To hold the declared rate, all revisions together may draw `draw_percent` of what
    the declaration left in the reserve above its minimum. Past that, the rate falls. A gain restores
-   the rate, then the reserve, and then raises the rate. If a pool was declared with no leaf, its
-   growers' share only waits in the reserve, and paying it out later isn't a draw.
+   the rate, then the reserve, and then raises the rate. It's above a `declared_rate` only while the
+   pool has more income after costs, or less leaf, than it was declared with. If a pool was declared
+   with no leaf, its growers' share only waits in the reserve, and paying it out later isn't a draw.
 4. **The guarantee.** The rate stops at the advance. If that takes more than the whole reserve, the
    rest is shown as a deficit.
 5. **Odd shillings.** Steps 2 to 4 set the rate as if one grower had all of the pool's leaf, and

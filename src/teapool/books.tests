@@ -174,13 +174,39 @@ test "the same money and weight keep a chosen rate, however little leaf there is
   expect empty.current[0].rate == 30
 }
 
-// One grower would get 17 shillings for 0.55 kg at either rate. NOTES.md asks the owner about this.
-test "on very little leaf, undoing a correction can raise a chosen rate and add an odd shilling" {
+// One grower would get 17 shillings for 0.55 kg at 30.90, or for 0.56 kg at 30.35, just as at
+// 30.00.
+test "on very little leaf, a chosen rate rises only with more money or less leaf" {
+  var given = tight_season(0)
+  given.policy.draw_percent = 50
+  given.pools[0].declared_rate = 30
+  given.sales[0].price = 100
+  given.deliveries = [delivery_by("achieng", 0.25), delivery_by("baraka", 0.3)]
+
+  var book = Book.declare(given)
+  _ = book.revise("R1", [reweigh("achieng", 0.2)])
+  expect book.current[0].rate == 34
+
+  _ = book.revise("R2", [reweigh("achieng", 0.25)])
+  expect book.current[0].rate == 30
+  expect book.accounts.balances.all((_, balance) => balance == 0)
+
+  _ = book.revise("R3", [reweigh("achieng", 0.26)])
+  expect book.current[0].rate == 30
+
+  _ = book.revise("R4", [:add_sale(Sale { ..given.sales[0], id: "sweepings", price: 1 })])
+  expect book.current[0].rate == 32.14
+
+  _ = book.revise("R5", [:add_cost(Cost { id: "stamp", amount: 1 })])
+  expect book.current[0].rate == 30
+}
+
+test "on very little leaf, undoing added weight restores a chosen rate" {
   var book = at_thirty([delivery_by("achieng", 0.25), delivery_by("dan", 0.3)])
   _ = book.revise("R1", [reweigh("dan", 1)])
   _ = book.revise("R2", [reweigh("dan", 0.3)])
-  expect book.fine_pool() == "30.90 pays 18, reserve 63982, deficit 0"
-  expect book.accounts.balances == Map.of_pairs([("dan", 1)])
+  expect book.fine_pool() == "30.00 pays 17, reserve 63983, deficit 0"
+  expect book.accounts.balances == Map.of_pairs([("dan", 0)])
 }
 
 test "short of the draw limit, the reserve pays for the rounding of weight that moves" {

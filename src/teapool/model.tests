@@ -202,6 +202,12 @@ pub fn Model.outcome(self, pool: Pool) -> Outcome {
 
   var rate = now.rate_leaving(max(put_by, @retained(now)))
   if pool.declared_rate is not none { rate = min(rate, now.rate_leaving(left_over)) }
+  if pool.declared_rate is not none
+      and now.left_at(0) <= first.left_at(0)
+      and now.leaf() >= first.leaf() {
+    rate = min(rate, declared)
+  }
+
   if rate < declared { rate = min(declared, now.rate_leaving(put_by - allowance)) }
   rate = max(rate, pool.advance_rate.units)
   if not @reopened.has(pool.id) { rate = declared }

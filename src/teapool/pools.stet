@@ -138,10 +138,9 @@ pub spec fn keeps_policy(now: Settlement, declared: Settlement, policy: Policy) 
     and is_within_limit(totals.left_at(rate + 1), declared, policy)
 
   // The reserve never pays for a rate above the declared one, again apart from the odd shillings.
-  is_rise_funded =
-    now.rate <= declared.rate or allows_rise(totals.left_at(rate), totals.net(), declared, policy)
+  is_rise_allowed = now.rate <= declared.rate or allows_rise(totals, rate, declared, policy)
 
-  now.pool == declared.pool and is_draw_allowed and not is_cut_too_deep and is_rise_funded
+  now.pool == declared.pool and is_draw_allowed and not is_cut_too_deep and is_rise_allowed
 }
 
 // The same limit on the figures that are shown. Unless it's for the guarantee, a pool passes it by
@@ -184,17 +183,22 @@ spec fn is_within_limit(movement: Int, declared: Settlement, policy: Policy) -> 
   (kept - movement) * 10_000 <= spare * policy.draw_percent.units
 }
 
-// Whether the reserve gets both what was declared and what the policy retains of `net`.
-spec fn allows_rise(movement: Int, net: Int, declared: Settlement, policy: Policy) -> Bool {
+// Whether a rate leaves the reserve both what was declared and what the policy retains. To pass a
+// rate that the cooperative chose, the pool also needs more money or less leaf than it had then.
+spec fn allows_rise(totals: Totals, rate: Int, declared: Settlement, policy: Policy) -> Bool {
+  (movement, net) = (totals.left_at(rate), totals.net())
+  is_better_off = net > declared.totals.net() or totals.weight() < declared.totals.weight()
+  respects_choice =
+    movement >= declared_movement(declared) and (rate <= declared.rate.units or is_better_off)
+
   movement >= set_aside(declared, policy)
-    and (declared.pool.declared_rate is none or movement >= declared_movement(declared))
+    and (declared.pool.declared_rate is none or respects_choice)
     and (movement + 1) * 10_000 > max(net, 0) * policy.retain_percent.units
 }
 
 // Whether a pool that has leaf pays as much of a rise as the policy allows.
 pub spec fn pays_full_rise(now: Settlement, declared: Settlement, policy: Policy) -> Bool {
-  not (now.totals.weight() > 0
-    and allows_rise(now.totals.left_at(now.rate.units + 1), now.totals.net(), declared, policy))
+  not (now.totals.weight() > 0 and allows_rise(now.totals, now.rate.units + 1, declared, policy))
 }
 
 // Settles a pool again, on corrected totals. It starts from the declaration and not from the last
@@ -213,8 +217,8 @@ pub fn revise(declared: Settlement, policy: Policy, totals: Totals) -> Settlemen
   settle(declared.pool, totals, revised_rate(declared, policy, totals))
 }
 
-// Pays the same rate on leaf that has only changed hands. Working the rate out again could raise
-// it, where there's so little leaf that another cent would cost nothing.
+// Pays the same rate on leaf that has only changed hands. Working the rate out again would drop a
+// chosen one to the advance, in a pool that still has no leaf.
 pub fn reassign(before: Settlement, totals: Totals) -> Settlement {
   proved require totals.has_same_sums(before.totals)
 
@@ -230,14 +234,12 @@ pub fn revised_rate(declared: Settlement, policy: Policy, totals: Totals) -> Rat
     left >= -declared.pool.reserve and is_within_limit(left, declared, policy)
   }
 
-  claim if result > declared.rate { allows_rise(left, totals.net(), declared, policy) }
+  claim if result > declared.rate { allows_rise(totals, result.units, declared, policy) }
   claim if result < declared.rate and totals.weight() > 0 {
     not is_within_limit(left_at_next_cent, declared, policy)
   }
 
-  claim if totals.weight() > 0 {
-    not allows_rise(left_at_next_cent, totals.net(), declared, policy)
-  }
+  claim if totals.weight() > 0 { not allows_rise(totals, result.units + 1, declared, policy) }
 
   (weight, net) = (totals.weight(), totals.net())
   movement = declared_movement(declared)
@@ -248,7 +250,14 @@ pub fn revised_rate(declared: Settlement, policy: Policy, totals: Totals) -> Rat
 
   // The share that waited pays for a rate that the cooperative chose, but doesn't raise it.
   kept_in_rise = if declared.pool.declared_rate is none { kept } else { movement }
-  unaided = best_rate(weight, net - max(kept_in_rise, retention(policy, net)))
+  var unaided = best_rate(weight, net - max(kept_in_rise, retention(policy, net)))
+
+  // On very little leaf a few more cents cost nothing, so a chosen rate could rise with no gain.
+  has_gained = net > declared.totals.net() or weight < declared.totals.weight()
+  if declared.pool.declared_rate is not none and not has_gained {
+    unaided = min(unaided, declared.rate)
+  }
+
   with_reserve = best_rate(weight, net - kept + allowance)
   max(declared.pool.advance_rate, max(unaided, min(with_reserve, declared.rate)))
 }

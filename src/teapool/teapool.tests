@@ -434,7 +434,7 @@ test "a rate that was declared on no leaf is paid as far as the policy's own wou
   expect min(declared_rate, by_policy.rate) <= late.current[0].rate <= declared_rate
 }
 
-test "undoing a default and a correction restores the rate, or one that's worth the same" (
+test "undoing a default and a correction restores every payout" (
   world: World,
   buyer: Buyer,
   paid: WholePercent,
@@ -445,16 +445,6 @@ test "undoing a default and a correction restores the rate, or one that's worth 
   _ = trial.revise([:unpaid(buyer, paid), :lighten(0, kept)]) else panic("both are sound")
   _ = trial.revise([:unpaid(buyer, 100), :move(0, weight, none, none)]) else panic("both are sound")
   trial.expect_agreement()
-  expect trial.book.current[1] == trial.book.declared[1]
-
-  (declared, now) = (trial.book.declared[0], trial.book.current[0])
-  leaf = Int(now.totals.weight())
-  if now.rate == declared.rate {
-    expect trial.book.accounts.balances.all((_, balance) => balance == 0)
-  } else {
-    // On less than 100 kg, a higher rate may pay a single grower the same shillings.
-    expect declared.pool.declared_rate is not none and leaf < 10_000
-    expect pay_for(leaf, now.rate.units) == pay_for(leaf, declared.rate.units)
-    expect trial.book.accounts.balances.all((_, balance) => 0 <= balance <= 1)
-  }
+  expect trial.book.current == trial.book.declared
+  expect trial.book.accounts.balances.all((_, balance) => balance == 0)
 }

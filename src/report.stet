@@ -63,7 +63,7 @@ pub fn Report.new(season: Season, events: [Event]) -> Report {
 
   for event in events { report.events.push(run_event(edit book, event)) }
 
-  report.carried = by_name(book.accounts.balances.filter((_, balance) => balance != 0))
+  report.carried = book.accounts.carried()
   report
 }
 

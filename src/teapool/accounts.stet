@@ -32,6 +32,15 @@ internal fn Accounts.new() -> Accounts { Accounts { balances: Map() } }
 
 pub fn Accounts.balance_of(self, grower: Str) -> Int { @balances.get(grower) else 0 }
 
+// Each balance that isn't 0, in order of name.
+pub fn Accounts.carried(self) -> Map<Text, Int> {
+  claim every grower: Text { (result.get(grower) else 0) == @balance_of(grower) }
+  claim every _, balance in result { balance != 0 }
+
+  growers = @balances.keys().filter(grower => @balance_of(grower) != 0)
+  Map.of(growers.sorted(), grower => (grower, @balance_of(grower)))
+}
+
 pub spec fn settled_for(payslips: [Payslip], grower: Str) -> Int {
   payslips.sum(slip => if slip.grower == grower { slip.adjustment } else { 0 })
 }

@@ -6,11 +6,11 @@ import ./pools { Settlement, Totals, has_due_rate, is_no_heavier, keeps_policy, 
 import ./rates { per_shilling }
 import ./records { Change, Records, are_no_heavier, keeps_ids, weight_toward }
 import ./refusals { Refusal }
-import ./season { Delivery, Policy, Season }
+import ./season { Delivery, Handover, Policy, Season }
 import ./tracing { costs_by_pool, income_by_pool, is_leaf_of, totals_by_pool }
 import ./weighing
 
-part guarantee
+part guarantee, handovers
 
 pub type Book {
   pub readonly policy: Policy,
@@ -19,6 +19,8 @@ pub type Book {
   pub readonly current: List<Settlement>,   // the same pools, after all revisions so far
   pub readonly accounts: Accounts = Accounts.new(),
   pub readonly event_ids: Set<Text> = Set(),
+  pub readonly is_closed: Bool = false,
+  pub readonly handed_over: Map<Text, Int> = Map(),  // by pool, over all closes so far
 }
   // The pools share out all that buyers paid and all that was spent.
   claim @current.sum(each => each.totals.income)
@@ -52,6 +54,13 @@ pub type Book {
     every id: Text {
       if (old @event_ids).has(id) { @event_ids.has(id) }
     }
+  }
+  // A closed book stays closed, and only a close hands anything over.
+  claim every method {
+    if old @is_closed { @is_closed }
+  }
+  claim every method except [close] {
+    @is_closed == old @is_closed and identical(@handed_over, old @handed_over)
   }
 
 pub data Revision {
@@ -127,6 +136,8 @@ pub fn Book.declare(given: Season) -> Book fails Refusal {
   claim if succeeds {
     result.accounts.balances.is_empty() and result.event_ids.is_empty()
   }
+
+  claim if succeeds { not result.is_closed and result.handed_over.is_empty() }
 
   records = Records.new(given)
   var declared = List<Settlement>()
@@ -337,7 +348,8 @@ fn check_size(settlements: [Settlement]) fails Refusal {
 // Settles as much of each grower's balance as their payment allows, and carries the rest. As for a
 // revision, `id` has to be new.
 pub fn Book.pay(edit self, id: Str, payments: [Payment]) -> List<Payslip> fails Refusal {
-  claim fails == (old @event_ids).has(id) and @event_ids.has(id)
+  claim fails == ((old @event_ids).has(id) or old @is_closed)
+  claim if succeeds { @event_ids.has(id) }
   claim identical(@records, old @records) and identical(@current, old @current)
   claim if succeeds {
     result.size == payments.size and every at, slip in result { slip.paid >= payments[at].advance }
@@ -357,6 +369,7 @@ pub fn Book.pay(edit self, id: Str, payments: [Payment]) -> List<Payslip> fails 
   }
 
   if @event_ids.has(id) { fail :repeated(:event, id) }
+  if @is_closed { fail :closed }
 
   @event_ids.add(id)
   @accounts.pay_all(payments, @policy.recover_percent)

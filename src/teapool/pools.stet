@@ -60,6 +60,13 @@ spec fn odd_shillings(totals: Totals, rate: Rate) -> Int {
 
 pub fn Settlement.closing_reserve(self) -> Int { @pool.reserve + @reserve_movement }
 
+// What the pool leaves for the next season.
+pub fn Settlement.standing(self) -> Int {
+  claim result == @pool.reserve + @totals.income - @totals.costs - @payouts
+
+  @closing_reserve() - @deficit
+}
+
 // Whether a pool pays the same rate on the same sums, though its leaf may have changed hands.
 pub spec fn Settlement.stands_as(self, earlier: Settlement) -> Bool {
   @rate == earlier.rate and @totals.has_same_sums(earlier.totals)

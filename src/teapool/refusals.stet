@@ -1,4 +1,4 @@
-// Why the library refuses a season, a revision or a payment run.
+// Why the library refuses a season or an event.
 import ./pools { PoolProblem }
 
 pub type Kind = pool | batch | delivery | sale | cost | buyer | event
@@ -12,6 +12,7 @@ pub type Refusal =
   | overpaid(buyer: Text)
   | nothing_weighed(center: Text)
   | unsettled(pool: Text, problem: PoolProblem)
+  | closed
 
 Refusal is Shown {
   fn text(self) -> Text {
@@ -24,6 +25,7 @@ Refusal is Shown {
       :overpaid(buyer) => "buyer \"{buyer}\" can't have paid more than the lots' price"
       :nothing_weighed(center) => "center \"{center}\" has no deliveries in that period"
       :unsettled(pool, problem) => "pool \"{pool}\": {problem.message}"
+      :closed => "the season is closed"
     }
   }
 }

@@ -53,3 +53,17 @@ pub type Blend = Map<Text, MadeKg> where it.size > 0, "must name a batch"
 
 // A cost with no pool is shared among them all, by the weight of their made tea.
 pub data Cost { id: Id, amount: Shillings, pool: Id? = none }
+
+// What a season's close passes on to the next. Either kind of amount may be negative.
+pub data Handover is Json {
+  id: Text,
+  pools: Map<Text, Int>,  // each one's closing reserve, less its deficit
+  balances: Balances,
+}
+
+// No payment could ever settle a blank grower's balance.
+pub type Balances = Map<Text, Int>
+  where it.all((grower, _) => not grower.is_blank()), "can't have a blank grower"
+
+pub fn Handover.for_pool(self, pool: Str) -> Int { @pools.get(pool) else 0 }
+pub fn Handover.for_grower(self, grower: Str) -> Int { @balances.get(grower) else 0 }

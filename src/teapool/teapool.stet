@@ -1,5 +1,6 @@
 // Revises a tea cooperative's declared season payout. Start with `Book.declare`, and then call the
 // book's `revise` when sales or leaf records change, and its `pay` for each later payment run.
+// Its `close` makes a handover for the next season.
 
 pub module
 
@@ -55,6 +56,10 @@ pub type PoolRevision = books.PoolRevision
 pub type Adjustment = adjustments.Adjustment
 pub type Accounts = accounts.Accounts
 pub type Payslip = accounts.Payslip
+
+// What passes from one season to the next
+pub type Handover = season.Handover
+pub type Balances = season.Balances
 
 // Why a call fails
 pub type Refusal = refusals.Refusal

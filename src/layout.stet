@@ -1,7 +1,7 @@
 // Lays a report out as tables for people to read.
 import unicode { Align }
 import ./report { AdjustmentRow, Paid, PoolRow, Report, Revised }
-import ./teapool/teapool { Change }
+import ./teapool/teapool { Change, Handover }
 
 pub fn text(answer: Report) -> Text {
   var blocks = declaration(answer)
@@ -9,6 +9,7 @@ pub fn text(answer: Report) -> Text {
     blocks += match outcome {
       :revision(revised) => revision(revised)
       :payments(paid) => payments(paid)
+      :close(closed) => handover("Handed over", closed.handover)
     }
   }
 
@@ -65,6 +66,14 @@ fn payments(paid: Paid) -> List<Text> {
   [
     heading("Payments {paid.id}"),
     columns(["Grower"], ["Advance", "Final share", "Adjustment", "Paid", "Carried"], payslips),
+  ]
+}
+
+fn handover(title: Str, handed: Handover) -> List<Text> {
+  [
+    heading("{title} {handed.id}"),
+    columns(["Pool"], ["Amount"], handed.pools.map((pool, amount) => cells([pool], [amount]))),
+    if handed.balances.is_empty() { "No balances.\n" } else { amounts("Balance", handed.balances) },
   ]
 }
 

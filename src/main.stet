@@ -1,4 +1,4 @@
-// teapool SEASON [EVENTS] [--json]
+// teapool SEASON [EVENTS] [--json] [--handover]
 //
 // It saves nothing: each run declares the season, and then replays its events in order.
 import cli
@@ -12,8 +12,9 @@ import ./teapool/teapool { Season }
 // Revises a tea cooperative's declared payout, and carries the differences into later payments.
 data Options {
   season: cli.File,   // the season's records, as JSON
-  events: cli.File?,  // the revisions and payment runs since its declaration, as JSON
+  events: cli.File?,  // what has happened since its declaration, as JSON
   as_json: Bool,      // print JSON in place of tables
+  handover: Bool,     // print only the last handover that the season made, as JSON
 }
 
 Options is cli.Cli { season as "SEASON", events as "EVENTS", as_json as "--json" }
@@ -28,12 +29,22 @@ fn read_json<T: Json + Owned>(file: cli.File) -> T {
   json.decode_strict<T>(contents) catch e { fail Failure.refused("{file.path().display()}: {e}") }
 }
 
+fn render(answer: Report, options: Options) -> Text {
+  if options.handover {
+    handover = answer.last_handover()
+      else fail Failure.refused("the season hasn't been closed, so it has no handover")
+    return json.encode(handover) + "\n"
+  }
+
+  if options.as_json { json.encode(answer) + "\n" } else { layout.text(answer) }
+}
+
 fn run(options: Options) {
   season = read_json<Season>(options.season)
   events = if options.events is some(file) { read_json<List<Event>>(file) } else { [] }
   answer = Report(season, events) catch e { fail Failure.refused("{e.place}: {e.why}") }
 
-  output = if options.as_json { json.encode(answer) + "\n" } else { layout.text(answer) }
+  output = render(answer, options)
   io.with_stdout(add => add(output)) catch e {
     fail Failure.write_failed("the output is incomplete: {e.text()}")
   }

@@ -73,3 +73,73 @@ test "a reader that goes away ends the tool with 141" with scenarios {
     expect process.wait_for_exit(1m) == 141
   })
 }
+
+// The example's events, and then these.
+fn events_then(more: [Str]) -> Text {
+  "{events_json.utf8_lossy().trim().trim_suffix("]")}, {more.join(", ")}]"
+}
+
+const close_json = `{"type":"close","id":"2026"}`
+
+const handover_json = `{"id":"2026","pools":{"fine":6000,"standard":9016},`
+  + `"balances":{"achieng":-2100,"baraka":-4569}}`
+
+test "a close is shown where it's made" with scenarios {
+  with_tool(() => {
+    write_file("closed", events_then([close_json, `{"type":"close","id":"again"}`]))
+    expect run_command("season closed").stdout.cut_text("20,153        0\n\n").1 == """
+      == Handed over 2026 ==
+
+      Pool      Amount
+      fine       6,000
+      standard   9,016
+
+      Grower   Balance
+      achieng   -2,100
+      baraka    -4,569
+
+      == Handed over again ==
+
+      Pool      Amount
+      fine           0
+      standard       0
+
+      No balances.
+
+      == Carried forward ==
+
+      No adjustments.
+
+      """
+
+    write_file("closed", events_then([close_json]))
+    expect run_command("season closed --json").stdout
+      .ends_with(`{"type":"close","handover":` + handover_json + `}],"carried":{}}` + "\n")
+  })
+}
+
+test "--handover prints only the last handover, and fails if there's none" with scenarios {
+  with_tool(() => {
+    options = each("--handover", "--handover --json")
+    expect run_command("season events {options}")
+      == refused("the season hasn't been closed, so it has no handover")
+
+    write_file("closed", events_then([close_json]))
+    expect run_command("season closed {options}") == CommandResult { stdout: "{handover_json}\n" }
+
+    later = [close_json, `{"type":"close","id":"b"}`, `{"type":"revision","id":"c","changes":[]}`]
+    write_file("closed", events_then(later))
+    expect run_command("season closed {options}").stdout
+      == `{"id":"b","pools":{"fine":0,"standard":0},"balances":{}}` + "\n"
+  })
+}
+
+test "a refused close, or a payment run after one, is named" with scenarios {
+  with_tool(() => {
+    write_file("bad", events_then([close_json, close_json]))
+    expect run_command("season bad") == refused(`close "2026": event "2026" is given twice`)
+
+    write_file("bad", events_then([close_json, `{"type":"payments","id":"P2","payments":[]}`]))
+    expect run_command("season bad --handover") == refused(`payments "P2": the season is closed`)
+  })
+}

@@ -1,10 +1,11 @@
 // Runs a season's events through the library, and gathers the answers as rows.
 import json { Json }
-import ./teapool/teapool { Book, Change, Kg, Payment, Payslip, Rate, Season, Settlement }
+import ./teapool/teapool { Book, Change, Handover, Kg, Payment, Payslip, Rate, Season, Settlement }
 
-pub type Event = revision(Changes) | payments(PaymentRun)
+pub type Event = revision(Changes) | payments(PaymentRun) | close(Closing)
 pub data Changes { id: Text, changes: List<Change> }
 pub data PaymentRun { id: Text, payments: List<Payment> }
+pub data Closing { id: Text }
 pub Event is Json { tag = :member("type") }
 
 pub data Report is Json {
@@ -14,7 +15,7 @@ pub data Report is Json {
   carried: Map<Text, Int> = Map(),  // each balance that's still open
 }
 
-pub type Outcome = revision(Revised) | payments(Paid)
+pub type Outcome = revision(Revised) | payments(Paid) | close(Closed)
 pub Outcome is Json { tag = :member("type") }
 
 pub data Revised {
@@ -26,6 +27,7 @@ pub data Revised {
 
 pub data PoolChange { before: PoolRow, after: PoolRow, adjustments: List<AdjustmentRow> }
 pub data Paid { id: Text, payslips: List<Payslip> }
+pub data Closed { handover: Handover }
 
 pub data PoolRow {
   pool: Text,
@@ -67,6 +69,15 @@ pub fn Report.new(season: Season, events: [Event]) -> Report {
   report
 }
 
+// The last handover that the book made.
+pub fn Report.last_handover(self) -> Handover? {
+  for outcome in reverse @events {
+    if outcome is :close(closed) { return closed.handover }
+  }
+
+  none
+}
+
 fn run_event(edit book: Book, event: Event) -> Outcome {
   match event {
     :revision(Changes { id, changes }) => {
@@ -87,6 +98,10 @@ fn run_event(edit book: Book, event: Event) -> Outcome {
       }
 
       :payments(Paid { id, payslips })
+    }
+    :close(Closing { id }) => {
+      handover = book.close(id) catch why { fail Refused { place: "close \"{id}\"", why } }
+      :close(Closed { handover })
     }
   }
 }

@@ -4,7 +4,10 @@ import ./report { AdjustmentRow, Paid, PoolRow, Report, Revised }
 import ./teapool/teapool { Change, Handover }
 
 pub fn text(answer: Report) -> Text {
-  var blocks = declaration(answer)
+  var blocks = List<Text>()
+  if answer.brought_forward is some(opening) { blocks += handover("Brought forward", opening) }
+
+  blocks += declaration(answer)
   for outcome in answer.events {
     blocks += match outcome {
       :revision(revised) => revision(revised)

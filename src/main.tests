@@ -143,3 +143,46 @@ test "a refused close, or a payment run after one, is named" with scenarios {
     expect run_command("season bad --handover") == refused(`payments "P2": the season is closed`)
   })
 }
+
+// The example season with no reserves of its own, which opens with this handover.
+fn next_season(opening: Str = handover_json) -> Text {
+  season_json.utf8_lossy()
+    .replace(`"reserve": 4000, `, "")
+    .replace(`"reserve": 1000, `, "")
+    .replace(`"policy"`, `"brought_forward": ` + opening + `, "policy"`)
+}
+
+test "an opening handover is shown first, and isn't one that the book made" with scenarios {
+  with_tool(() => {
+    write_file("next", next_season())
+    expect run_command("next").stdout.cut_text("\n\n== Declared payout").0 == """
+      == Brought forward 2026 ==
+
+      Pool      Amount
+      fine       6,000
+      standard   9,016
+
+      Grower   Balance
+      achieng   -2,100
+      baraka    -4,569
+      """
+
+    expect run_command("next --json").stdout.starts_with(`{"brought_forward":` + handover_json)
+    expect not run_command("season --json").stdout.contains("brought_forward")
+    expect run_command("next --handover").exit_code == 1
+  })
+}
+
+test "a handover that would lose a balance isn't read" with scenarios {
+  with_tool(() => {
+    write_file("bad", next_season(handover_json.replace("baraka", "achieng")))
+    expect run_command("bad") == refused(`bad: "brought_forward.balances.*, line 2": appears twice`)
+
+    write_file("bad", next_season(handover_json.replace("baraka", " ")))
+    expect run_command("bad")
+      == refused(`bad: "brought_forward.balances": can't have a blank grower`)
+
+    write_file("bad", next_season(`{"id":"2026","pools":{}}`))
+    expect run_command("bad") == refused(`bad: "brought_forward.balances": is needed`)
+  })
+}

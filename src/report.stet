@@ -9,6 +9,7 @@ pub data Closing { id: Text }
 pub Event is Json { tag = :member("type") }
 
 pub data Report is Json {
+  brought_forward: Handover? = none,
   declared: List<PoolRow>,
   payouts: List<PayoutRow>,  // as declared
   events: List<Outcome> = [],
@@ -57,6 +58,7 @@ pub data Refused { place: Text, why: teapool.Refusal }
 pub fn Report.new(season: Season, events: [Event]) -> Report {
   var book = Book.declare(season) catch why { fail Refused { place: "the season", why } }
   var report = Report {
+    brought_forward: season.brought_forward,
     declared: book.declared.map(pool_row),
     payouts: book.declared.flat_map(payout_rows),
   }

@@ -1,7 +1,7 @@
 // Carries each grower's adjustments into their next payments.
 import ./amounts { Percent, Shillings, percent_of }
 import ./adjustments { Adjustment, total_for }
-import ./season { Id }
+import ./season { Handover, Id }
 
 // What a grower is about to be paid, before this season's adjustments.
 pub data Payment { grower: Id, advance: Shillings = 0, final_share: Shillings = 0 }
@@ -59,6 +59,14 @@ internal fn Accounts.post(edit self, entries: [Adjustment]) {
   }
 
   for entry in entries { @balances.get_or_insert(entry.grower, 0) += entry.amount }
+}
+
+internal fn Accounts.bring_in(edit self, handover: Handover) {
+  claim every grower: Text {
+    @balance_of(grower) == (old self).balance_of(grower) + handover.for_grower(grower)
+  }
+
+  for grower, amount in handover.balances { @balances.get_or_insert(grower, 0) += amount }
 }
 
 internal fn Accounts.pay_all(

@@ -5,8 +5,9 @@
 // fits in 64 bits.
 pub const max_amount = 100_000_000_000_000
 
-// Money is in whole shillings. An amount that may be negative is a plain Int.
+// Money is in whole shillings.
 pub type Shillings = Int where 0 <= it <= max_amount
+pub type SignedShillings = Int where -max_amount <= it <= max_amount
 
 pub type Weight = Decimal(2)
 pub type Kg = Weight where 0 <= it <= 100_000_000_000_000

@@ -2,6 +2,7 @@
 import ./accounts { Accounts, Payment, Payslip, carry_from, settled_for }
 import ./adjustments { Adjustment, payout, removed_earnings, total_for }
 import ./amounts { max_amount }
+import ./brought_in { Brought }
 import ./pools { Settlement, Totals, has_due_rate, is_no_heavier, keeps_policy, pays_full_rise }
 import ./rates { per_shilling }
 import ./records { Change, Records, are_no_heavier, keeps_ids, weight_toward }
@@ -15,6 +16,7 @@ part guarantee, handovers
 pub type Book {
   pub readonly policy: Policy,
   pub readonly records: Records,
+  pub readonly brought: Brought,
   pub readonly declared: List<Settlement>,  // in the order that the pools were given
   pub readonly current: List<Settlement>,   // the same pools, after all revisions so far
   pub readonly accounts: Accounts = Accounts.new(),
@@ -25,15 +27,22 @@ pub type Book {
   // The pools share out all that buyers paid and all that was spent.
   claim @current.sum(each => each.totals.income)
     == @records.sales.values().sum(sale => sale.price - sale.unpaid)
-  claim @current.sum(each => each.totals.costs) == @records.costs.values().sum(cost => cost.amount)
+  claim @current.sum(each => each.totals.own_costs())
+    == @records.costs.values().sum(cost => cost.amount)
   // Each one's part of that is up to date, and doesn't depend on the deliveries.
   claim @current.map(each => each.totals.income)
     == income_by_pool(@records.pools, @records.batches, @records.sales)
-  claim @current.map(each => each.totals.costs)
+  claim @current.map(each => each.totals.own_costs())
     == costs_by_pool(@records.pools, @records.batches, @records.costs)
+  // Each one counts what handovers have brought it, once.
+  claim every now in @current {
+    now.totals.brought == @brought.beyond_opening_reserve(now.pool.id)
+  }
   // Each pool is settled once, and on just the leaf that each grower delivered to its batches.
   claim @current.size == @records.pools.size
-  claim every at, now in @current { now.pool == @records.pools.values()[at] }
+  claim every at, now in @current {
+    now.pool == @brought.with_opening_reserve(@records.pools.values()[at])
+  }
   claim every now in @current { is_leaf_of(now.totals.leaf, now.pool.id, @records) }
   // A delivery never leaves the records.
   claim every method { keeps_ids(old @records.deliveries, @records.deliveries) }
@@ -133,24 +142,51 @@ pub fn Book.declare(given: Season) -> Book fails Refusal {
     result.policy == given.policy and identical(result.current, result.declared)
   }
 
-  claim if succeeds {
-    result.accounts.balances.is_empty() and result.event_ids.is_empty()
+  claim if succeeds and given.brought_forward is none {
+    result.accounts.balances.is_empty()
+      and result.event_ids.is_empty()
+      and every at, first in result.declared {
+        first.pool == given.pools[at] and first.totals.brought == 0
+      }
+  }
+
+  // Growers start with the balances that were handed over. A pool's amount is its opening reserve,
+  // or a cost if it's negative.
+  claim if succeeds and given.brought_forward is some(opening) {
+    result.event_ids.has(opening.id) and every grower: Text {
+      result.accounts.balance_of(grower) == opening.for_grower(grower)
+    }
+  }
+
+  claim if succeeds and given.brought_forward is some(opening) {
+    every at, first in result.declared {
+      first.pool.reserve == given.pools[at].reserve + max(opening.for_pool(first.pool.id), 0)
+        and first.totals.brought == min(opening.for_pool(first.pool.id), 0)
+    }
   }
 
   claim if succeeds { not result.is_closed and result.handed_over.is_empty() }
 
   records = Records.new(given)
+  brought = Brought.new(given.brought_forward, records.pools)
   var declared = List<Settlement>()
-  for at, totals in totals_by_pool(records) {
-    settlement = pools.declare(given.pools[at], given.policy, totals) catch problem {
-      fail :unsettled(given.pools[at].id, problem)
+  for at, totals in brought.count_in(given.pools, totals_by_pool(records)) {
+    pool = brought.with_opening_reserve(given.pools[at])
+    settlement = pools.declare(pool, given.policy, totals) catch problem {
+      fail :unsettled(pool.id, problem)
     }
 
     declared.push(settlement)
   }
 
   check_size(declared)
-  Book { policy: given.policy, records, declared, current: declared }
+  var book = Book { policy: given.policy, records, brought, declared, current: declared }
+  if given.brought_forward is some(opening) {
+    book.accounts.bring_in(opening)
+    book.event_ids.add(opening.id)
+  }
+
+  book
 }
 
 pub spec fn season_payout(settlements: [Settlement], grower: Str) -> Int {
@@ -198,7 +234,7 @@ pub fn Book.revise(edit self, id: Str, changes: [Change]) -> Revision fails Refu
 
   var corrected = copy @records
   traces = apply_all(edit corrected, changes)
-  revised = @reopen_all(totals_by_pool(corrected))
+  revised = @reopen_all(@brought.count_in(corrected.pools.values(), totals_by_pool(corrected)))
   current = revised.map(pool => pool.after)
   check_size(current)
 
@@ -266,8 +302,8 @@ fn Book.reopen_all(self, all_totals: [Totals]) -> List<PoolRevision> fails Refus
   claim if succeeds {
     result.map(pool => pool.after).sum(each => each.totals.income)
         == all_totals.sum(totals => totals.income)
-      and result.map(pool => pool.after).sum(each => each.totals.costs)
-        == all_totals.sum(totals => totals.costs)
+      and result.map(pool => pool.after).sum(each => each.totals.own_costs())
+        == all_totals.sum(totals => totals.own_costs())
   }
 
   claim if succeeds {

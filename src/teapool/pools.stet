@@ -1,5 +1,5 @@
 // Settles one quality pool: its rate, its growers' payouts, its reserve and any deficit.
-import ./amounts { Kg, Percent, Rate, Shillings, max_amount, percent_of }
+import ./amounts { Kg, Percent, Rate, Shillings, SignedShillings, max_amount, percent_of }
 import ./rates {
   PoolWeight, best_rate, bill, bill_within, can_pay, earned, earnings, per_shilling, value_of,
   weigh,
@@ -9,8 +9,17 @@ import ./weighing { Leaf, weight_in }
 
 part less_leaf, whose_leaf
 
-// All that the records say about one pool.
-pub data Totals { income: Shillings, costs: Shillings, leaf: Leaf }
+// All that the records and the handovers say about one pool.
+pub data Totals {
+  income: Shillings,
+  costs: Shillings,
+  leaf: Leaf,
+  // What handovers have brought, apart from an opening reserve. If it's negative, it's in `costs`.
+  brought: SignedShillings = 0,
+}
+
+// The costs that are in this season's records.
+pub fn Totals.own_costs(self) -> Int { @costs + min(@brought, 0) }
 
 pub fn Totals.net(self) -> Int { @income - @costs }
 

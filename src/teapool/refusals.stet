@@ -1,7 +1,7 @@
 // Why the library refuses a season or an event.
 import ./pools { PoolProblem }
 
-pub type Kind = pool | batch | delivery | sale | cost | buyer | event
+pub type Kind = pool | batch | delivery | sale | cost | buyer | grower | event
 
 pub type Refusal =
   | repeated(kind: Kind, id: Text)
@@ -13,6 +13,7 @@ pub type Refusal =
   | nothing_weighed(center: Text)
   | unsettled(pool: Text, problem: PoolProblem)
   | closed
+  | two_reserves(pool: Text)
 
 Refusal is Shown {
   fn text(self) -> Text {
@@ -26,6 +27,7 @@ Refusal is Shown {
       :nothing_weighed(center) => "center \"{center}\" has no deliveries in that period"
       :unsettled(pool, problem) => "pool \"{pool}\": {problem.message}"
       :closed => "the season is closed"
+      :two_reserves(pool) => "pool \"{pool}\" is brought forward, so it can't give a reserve"
     }
   }
 }

@@ -12,6 +12,7 @@ pub data Season is Json {
   deliveries: List<Delivery>,
   sales: List<Sale>,
   costs: List<Cost>,
+  brought_forward: Handover? = none,
 }
 
 // A quality pool. All of its leaf earns one rate, and it has a reserve of its own.

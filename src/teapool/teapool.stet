@@ -8,6 +8,7 @@ import ./accounts
 import ./adjustments
 import ./amounts
 import ./books
+import ./brought_in
 import ./pools
 import ./records
 import ./refusals
@@ -17,6 +18,7 @@ pub type Book = books.Book
 
 // Units
 pub type Shillings = amounts.Shillings
+pub type SignedShillings = amounts.SignedShillings
 pub type Weight = amounts.Weight
 pub type Kg = amounts.Kg
 pub type PerKg = amounts.PerKg
@@ -60,6 +62,7 @@ pub type Payslip = accounts.Payslip
 // What passes from one season to the next
 pub type Handover = season.Handover
 pub type Balances = season.Balances
+pub type Brought = brought_in.Brought
 
 // Why a call fails
 pub type Refusal = refusals.Refusal

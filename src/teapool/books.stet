@@ -71,6 +71,7 @@ pub type Book {
   claim every method except [close] {
     @is_closed == old @is_closed and identical(@handed_over, old @handed_over)
   }
+  claim every method except [bring_forward] { identical(@brought, old @brought) }
 
 pub data Revision {
   traces: List<Trace>,        // one for each change

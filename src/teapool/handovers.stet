@@ -1,4 +1,4 @@
-// Closes a season's book, and hands what it leaves over to the next.
+// Closes a season's book, and brings what it hands over into another.
 part of books
 
 // Hands over the growers' balances, which leave the book, and each pool's reserve or deficit. A
@@ -42,3 +42,55 @@ pub fn Book.close(edit self, id: Str) -> Handover fails Refusal {
 }
 
 fn Book.handed_for(self, pool: Str) -> Int { @handed_over.get(pool) else 0 }
+
+// Takes in a handover that an earlier season made after this one was declared. The revision has no
+// traces, and its adjustments leave out the balances that were handed over.
+pub fn Book.bring_forward(edit self, handover: Handover) -> Revision fails Refusal {
+  claim if fails { identical(self, old self) }
+  claim if succeeds {
+    not (old @event_ids).has(handover.id) and @event_ids.has(handover.id)
+  }
+
+  claim identical(@records, old @records)
+  claim if succeeds {
+    identical(result.pools.map(pool => pool.before), old @current)
+      and identical(result.pools.map(pool => pool.after), @current)
+  }
+
+  // A grower's balance moves by just what was handed over, and the change in their payout.
+  claim if succeeds {
+    every grower: Text {
+      @accounts.balance_of(grower) - (old @accounts).balance_of(grower)
+        == handover.for_grower(grower)
+          + season_payout(@current, grower)
+          - season_payout(old @current, grower)
+    }
+  }
+
+  // Each pool takes in just its amount, and no amount is left without a pool.
+  claim if succeeds {
+    every pool in result.pools {
+      pool.after.totals.brought
+        == pool.before.totals.brought + handover.for_pool(pool.before.pool.id)
+    }
+  }
+
+  claim if succeeds {
+    every id, amount in handover.pools { amount == 0 or @records.pools.has(id) }
+  }
+
+  if @event_ids.has(handover.id) { fail :repeated(:event, handover.id) }
+
+  var brought = copy @brought
+  brought.add(handover, @records.pools)
+  revised = @reopen_all(brought.count_in(@records.pools.values(), @current.map(now => now.totals)))
+  current = revised.map(pool => pool.after)
+  check_size(current)
+
+  // Nothing is refused from here on.
+  @accounts.bring_in(handover)
+  post_all(edit @accounts, revised)
+  (@brought, @current) = (brought, current)
+  @event_ids.add(handover.id)
+  Revision { traces: [], pools: revised }
+}

@@ -14,12 +14,16 @@ pub data Totals {
   income: Shillings,
   costs: Shillings,
   leaf: Leaf,
-  // What handovers have brought, apart from an opening reserve. If it's negative, it's in `costs`.
+  // What handovers have brought, apart from an opening reserve. If it's negative, it's in `costs`,
+  // and otherwise it tops up the reserve. Being one sum, each kind first cancels the other.
   brought: SignedShillings = 0,
 }
 
 // The costs that are in this season's records.
 pub fn Totals.own_costs(self) -> Int { @costs + min(@brought, 0) }
+
+// What later handovers have added to the reserve. No rate or draw limit counts it.
+pub fn Totals.top_up(self) -> Int { max(@brought, 0) }
 
 pub fn Totals.net(self) -> Int { @income - @costs }
 
@@ -58,8 +62,8 @@ pub type Settlement {
   claim 0 <= odd_shillings(@totals, @rate) <= @totals.most_odd_shillings()
   // The reserve is never overdrawn. A deficit is the last resort, and only pays what's guaranteed
   // or the odd shillings.
-  claim @pool.reserve + @reserve_movement >= 0 and @deficit >= 0
-  claim if @deficit > 0 { @pool.reserve + @reserve_movement == 0 }
+  claim @pool.reserve + @totals.top_up() + @reserve_movement >= 0 and @deficit >= 0
+  claim if @deficit > 0 { @pool.reserve + @totals.top_up() + @reserve_movement == 0 }
   claim if @rate > @pool.advance_rate { @deficit <= odd_shillings(@totals, @rate) }
 
 // What it adds to round up each grower's payout, and not just the whole pool's.
@@ -67,11 +71,13 @@ spec fn odd_shillings(totals: Totals, rate: Rate) -> Int {
   bill(totals.leaf.values(), rate.units) - earned(totals.weight(), rate.units)
 }
 
-pub fn Settlement.closing_reserve(self) -> Int { @pool.reserve + @reserve_movement }
+pub fn Settlement.closing_reserve(self) -> Int {
+  @pool.reserve + @totals.top_up() + @reserve_movement
+}
 
 // What the pool leaves for the next season.
 pub fn Settlement.standing(self) -> Int {
-  claim result == @pool.reserve + @totals.income - @totals.costs - @payouts
+  claim result == @pool.reserve + @totals.brought + @totals.income - @totals.own_costs() - @payouts
 
   @closing_reserve() - @deficit
 }
@@ -233,8 +239,8 @@ pub fn revise(declared: Settlement, policy: Policy, totals: Totals) -> Settlemen
   settle(declared.pool, totals, revised_rate(declared, policy, totals))
 }
 
-// Pays the same rate on leaf that has only changed hands. Working the rate out again would drop a
-// chosen one to the advance, in a pool that still has no leaf.
+// Pays the same rate when leaf has only changed hands, or the reserve's top-up has changed. Working
+// the rate out again would drop a chosen one to the advance, in a pool that still has no leaf.
 pub fn reassign(before: Settlement, totals: Totals) -> Settlement {
   proved require totals.has_same_sums(before.totals)
 
@@ -295,6 +301,6 @@ fn settle(pool: Pool, take totals: Totals, rate: Rate) -> Settlement {
   payouts = bill_within(totals.leaf.values(), rate, max_amount) else fail PoolProblem.too_large
   proof rates.bill_is_near_value(totals.leaf.values(), rate.units)
   left = totals.net() - payouts
-  reserve_movement = max(left, -pool.reserve)
+  reserve_movement = max(left, -pool.reserve - totals.top_up())
   Settlement { pool, totals, rate, payouts, reserve_movement, deficit: reserve_movement - left }
 }

@@ -163,3 +163,128 @@ test "an opening handover is refused for an unknown pool, or an amount past the 
   largest = opened_with([("fine", 10_000 - max_amount), ("standard", max_amount)])
   expect largest.current.map(now => now.standing()) == [45_000 - max_amount, max_amount + 8000]
 }
+
+test "a late recovery reaches the growers and the reserve once, and leaves the draw limit" {
+  var last = example_book(), book = Book.declare(next_season(last.close("2026")))
+  _ = book.pay("P1", [
+    Payment { grower: "achieng", final_share: 17_400 },
+    Payment { grower: "baraka", advance: 1800, final_share: 10_000 },
+  ])
+  _ = last.revise("R3", paid_by("Coast Traders", 30_000))
+  late = last.close("late")
+
+  expect book.bring_forward(late).by_grower().is_empty()
+  expect figures(book, "fine") == "54.00, costs 10000, moved 6000, reserve 16000, deficit 0"
+  expect book.accounts.carried() == Map.of_pairs([("achieng", 9600), ("baraka", 4331)])
+  expect book.bring_forward(late) fails :repeated(:event, "late")
+
+  _ = book.revise("R1", paid_by("Coast Traders", 10_000))
+  expect figures(book, "fine") == "39.00, costs 10000, moved 1000, reserve 11000, deficit 0"
+}
+
+test "a handover can't return to the book that made it, or to one that opened with it" {
+  var last = example_book(), book = next_book()
+  first = last.close("2026")
+  expect last.bring_forward(first) fails :repeated(:event, "2026")
+  expect book.bring_forward(first) fails :repeated(:event, "2026")
+}
+
+test "a late recovery cancels the opening cost, as if the buyer had paid on time" {
+  var last = after_gulf_default(), book = Book.declare(next_season(last.close("2026")))
+  _ = last.revise("R2", paid_by("Gulf Blenders", 80_000))
+  late = last.close("late")
+  expect late == handover(
+    "late",
+    [("fine", 0), ("standard", 48_000)],
+    [("baraka", 12_792), ("chebet", 19_208)],
+  )
+
+  expect book.bring_forward(late).by_grower() == late.balances
+  expect figures(book, "standard") == "36.00, costs 20000, moved 8000, reserve 17000, deficit 0"
+  expect book.accounts.carried() == late.balances
+}
+
+test "a late loss takes back what was added to the reserve, and the rest is a cost" {
+  var book = next_book()
+  _ = book.bring_forward(handover("a", [("fine", 4000)]))
+  expect figures(book, "fine") == "54.00, costs 10000, moved 6000, reserve 16000, deficit 0"
+
+  cut = book.bring_forward(handover("b", [("fine", -10_000)]))
+  expect figures(book, "fine") == "53.00, costs 16000, moved 1000, reserve 7000, deficit 0"
+  expect cut.by_grower() == Map.of_pairs([("achieng", -600), ("baraka", -400)])
+
+  _ = book.bring_forward(handover("c", [("fine", 6000)]))
+  expect book.current == book.declared
+  expect book.accounts.carried() == example_handover().balances
+}
+
+test "what's added to a reserve pays its deficit, which returns if that's taken back" {
+  var book = next_book()
+  _ = book.revise("R1", paid_by("Gulf Blenders", 0))
+  expect figures(book, "standard") == "20.00, costs 20000, moved -9016, reserve 0, deficit 30984"
+
+  _ = book.bring_forward(handover("a", [("standard", 1000)]))
+  expect figures(book, "standard") == "20.00, costs 20000, moved -10016, reserve 0, deficit 29984"
+
+  _ = book.bring_forward(handover("b", [("standard", -1000)]))
+  expect figures(book, "standard") == "20.00, costs 20000, moved -9016, reserve 0, deficit 30984"
+}
+
+test "adding to the reserve of a pool with no leaf leaves its chosen rate" {
+  var given = Season { ..sample_season(), deliveries: [] }
+  given.pools[0].declared_rate = 30
+
+  var book = Book.declare(given)
+  _ = book.bring_forward(handover("a", [("fine", 1)]))
+  expect figures(book, "fine") == "30.00, costs 10000, moved 60000, reserve 64001, deficit 0"
+}
+
+test "a closed book passes on what it's brought" {
+  var book = next_book()
+  _ = book.close("2027")
+  _ = book.bring_forward(handover("a", [("fine", -6000), ("standard", 50)], [("dan", 7)]))
+  expect book.close("b") == handover(
+    "b",
+    [("fine", -5000), ("standard", 50)],
+    [("achieng", -600), ("baraka", -400), ("dan", 7)],
+  )
+}
+
+test "a handover with an amount for an unknown pool is refused, and changes nothing" {
+  var book = next_book()
+  stray = handover("a", [("fine", 5), ("coarse", 1)], [("dan", 7)])
+  expect book.bring_forward(stray) fails :unknown(:pool, "coarse")
+  expect book == next_book()
+
+  _ = book.bring_forward(handover("a", [("coarse", 0)]))
+  expect book.current == book.declared
+}
+
+test "the limit covers each amount, and the sum of all that a pool or a grower is brought" {
+  sign = each(1, -1)
+  most = sign * max_amount
+  opening = handover("2026", [("fine", most - sign)], [("dan", most - sign)])
+  var book = Book.declare(Season { ..next_season(opening), costs: [] })
+  _ = book.bring_forward(handover("a", [("fine", sign)], [("dan", sign)]))
+  _ = book.close("2027")
+
+  full = copy book
+  amount = each(sign, -most - sign)
+  expect book.bring_forward(handover("b", [("fine", amount)])) fails :too_large(:pool, "fine")
+
+  for_dan = handover("b", [("standard", 5)], [("esi", 5), ("dan", amount)])
+  expect book.bring_forward(for_dan) fails :too_large(:grower, "dan")
+  expect book == full
+}
+
+test "a cost that's brought counts toward the limit on a pool's costs" {
+  var book = next_book()
+  _ = book.bring_forward(handover("a", [("fine", 10_000 - max_amount)]))
+
+  full = copy book
+  expect book.bring_forward(handover("b", [("fine", -1)])) fails :too_large(:pool, "fine")
+
+  stamp = teapool.Cost { id: "stamp", amount: 1, pool: "fine" }
+  expect book.revise("b", [:add_cost(stamp)]) fails :too_large(:pool, "fine")
+  expect book == full
+}

@@ -1,6 +1,6 @@
 // Revises a tea cooperative's declared season payout. Start with `Book.declare`, and then call the
 // book's `revise` when sales or leaf records change, and its `pay` for each later payment run.
-// Its `close` makes a handover for the next season.
+// Its `close` makes a handover for the next season, which opens with it or calls `bring_forward`.
 
 pub module
 

@@ -1,6 +1,6 @@
 // Lays a report out as tables for people to read.
 import unicode { Align }
-import ./report { AdjustmentRow, Paid, PoolRow, Report, Revised }
+import ./report { AdjustmentRow, Paid, PoolChange, PoolRow, Report, Revised }
 import ./teapool/teapool { Change, Handover }
 
 pub fn text(answer: Report) -> Text {
@@ -13,6 +13,8 @@ pub fn text(answer: Report) -> Text {
       :revision(revised) => revision(revised)
       :payments(paid) => payments(paid)
       :close(closed) => handover("Handed over", closed.handover)
+      :bring_forward(brought) => handover("Brought forward", brought.handover)
+        + pool_changes(brought.pools, brought.adjustments)
     }
   }
 
@@ -35,8 +37,13 @@ fn declaration(answer: Report) -> List<Text> {
 
 fn revision(revised: Revised) -> List<Text> {
   traces = revised.traces.map(each => cells([describe(each.change), each.pools.join(", ")], []))
+  [heading("Revision {revised.id}"), columns(["Change", "Pools"], [], traces)]
+    + pool_changes(revised.pools, revised.adjustments)
+}
+
+fn pool_changes(affected: [PoolChange], by_grower: Map<Text, Int>) -> List<Text> {
   var balances = List<List<Text>>(), adjustments = List<List<Text>>()
-  for pool in revised.pools {
+  for pool in affected {
     name = pool.after.pool
     balances.push(pool_cells("{name}, before", pool.before))
     balances.push(pool_cells("{name}, after", pool.after))
@@ -46,15 +53,13 @@ fn revision(revised: Revised) -> List<Text> {
   adjustments.sort_by(row => row[0][..])
 
   [
-    heading("Revision {revised.id}"),
-    columns(["Change", "Pools"], [], traces),
     if balances.is_empty() { "No pool is affected.\n" } else { pools(balances) },
     columns(
       ["Grower", "Pool"],
       ["Old kg", "New kg", "For weight", "For rate", "Adjustment"],
       adjustments,
     ),
-    if revised.pools.size > 1 { amounts("Over all pools", revised.adjustments) } else { "" },
+    if affected.size > 1 { amounts("Over all pools", by_grower) } else { "" },
   ]
 }
 

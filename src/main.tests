@@ -186,3 +186,59 @@ test "a handover that would lose a balance isn't read" with scenarios {
     expect run_command("bad") == refused(`bad: "brought_forward.balances": is needed`)
   })
 }
+
+const late_json = `{"id":"late","pools":{"fine":-6000,"standard":0},"balances":{"achieng":50}}`
+const bring_json = `{"type":"bring_forward","handover":` + late_json + `}`
+
+test "a later handover is shown with the pools that it reaches, and comes in once" with scenarios {
+  with_tool(() => {
+    write_file("next", next_season())
+    write_file("late", "[{bring_json}]")
+    expect run_command("next late").stdout.cut_text("43,218\n\n").1 == """
+      == Brought forward late ==
+
+      Pool      Amount
+      fine      -6,000
+      standard       0
+
+      Grower   Balance
+      achieng       50
+
+      Pool          Rate/kg  Income  Deficit  Payouts   Costs  To reserve  Reserve
+      fine, before    54.00  70,000        0   54,000  10,000       6,000   12,000
+      fine, after     53.00  70,000        0   53,000  16,000       1,000    7,000
+
+      Grower   Pool  Old kg  New kg  For weight  For rate  Adjustment
+      achieng  fine  600.00  600.00           0      -600        -600
+      baraka   fine  400.00  400.00           0      -400        -400
+
+      == Carried forward ==
+
+      Grower   Balance
+      achieng   -2,650
+      baraka    -4,969
+
+      """
+
+    write_file("bad", "[{bring_json}, {bring_json}]")
+    expect run_command("next bad") == refused(`handover "late": event "late" is given twice`)
+  })
+}
+
+test "a later handover, as JSON" with scenarios {
+  with_tool(() => {
+    write_file("next", next_season())
+    write_file("late", "[{bring_json}]")
+    output = run_command("next late --json").stdout
+    expect output.contains(
+      `{"type":"bring_forward","handover":` + late_json + `,"pools":[{"before"`
+    )
+    expect output.contains(`}]}],"adjustments":{"achieng":-600,"baraka":-400}}],"carried"`)
+
+    // A pool is shown even if only its reserve changes.
+    write_file("late", "[{bring_json.replace("-6000", "1")}]")
+    answer = json.decode<Report>(run_command("next late --json").stdout)
+    expect answer.events[0] is :bring_forward(brought)
+      and brought.pools.map(pool => pool.after.closing_reserve) == [12_001]
+  })
+}

@@ -2,10 +2,11 @@
 import json { Json }
 import ./teapool/teapool { Book, Change, Handover, Kg, Payment, Payslip, Rate, Season, Settlement }
 
-pub type Event = revision(Changes) | payments(PaymentRun) | close(Closing)
+pub type Event = revision(Changes) | payments(PaymentRun) | close(Closing) | bring_forward(Bringing)
 pub data Changes { id: Text, changes: List<Change> }
 pub data PaymentRun { id: Text, payments: List<Payment> }
 pub data Closing { id: Text }
+pub data Bringing { handover: Handover }
 pub Event is Json { tag = :member("type") }
 
 pub data Report is Json {
@@ -16,7 +17,7 @@ pub data Report is Json {
   carried: Map<Text, Int> = Map(),  // each balance that's still open
 }
 
-pub type Outcome = revision(Revised) | payments(Paid) | close(Closed)
+pub type Outcome = revision(Revised) | payments(Paid) | close(Closed) | bring_forward(BroughtIn)
 pub Outcome is Json { tag = :member("type") }
 
 pub data Revised {
@@ -29,6 +30,9 @@ pub data Revised {
 pub data PoolChange { before: PoolRow, after: PoolRow, adjustments: List<AdjustmentRow> }
 pub data Paid { id: Text, payslips: List<Payslip> }
 pub data Closed { handover: Handover }
+
+// `pools` and `adjustments` are as in a revision, and leave out the balances that were handed over.
+pub data BroughtIn { handover: Handover, pools: List<PoolChange>, adjustments: Map<Text, Int> }
 
 pub data PoolRow {
   pool: Text,
@@ -90,7 +94,7 @@ fn run_event(edit book: Book, event: Event) -> Outcome {
       :revision(Revised {
         id,
         traces: revision.traces,
-        pools: revision.pools.filter(pool => pool.is_affected()).map(pool_change),
+        pools: pool_changes(revision),
         adjustments: by_name(revision.by_grower()),
       })
     }
@@ -104,6 +108,17 @@ fn run_event(edit book: Book, event: Event) -> Outcome {
     :close(Closing { id }) => {
       handover = book.close(id) catch why { fail Refused { place: "close \"{id}\"", why } }
       :close(Closed { handover })
+    }
+    :bring_forward(Bringing { handover }) => {
+      revision = book.bring_forward(handover) catch why {
+        fail Refused { place: "handover \"{handover.id}\"", why }
+      }
+
+      :bring_forward(BroughtIn {
+        handover,
+        pools: pool_changes(revision),
+        adjustments: by_name(revision.by_grower()),
+      })
     }
   }
 }
@@ -136,6 +151,10 @@ fn payout_rows(settlement: Settlement) -> List<PayoutRow> {
       payout,
     }
   })
+}
+
+fn pool_changes(revision: teapool.Revision) -> List<PoolChange> {
+  revision.pools.filter(pool => pool.is_affected()).map(pool_change)
 }
 
 fn pool_change(pool: teapool.PoolRevision) -> PoolChange {

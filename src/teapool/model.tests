@@ -3,7 +3,7 @@
 import ./accounts { Payment, Payslip }
 import ./amounts { Weight }
 import ./records { BuyerDefault, CenterCorrection, Change, DeliveryCorrection }
-import ./season { Pool, Season }
+import ./season { Handover, Pool, Season }
 
 const most_shillings = 100_000_000_000_000
 const most_hundredths = 100 * most_shillings
@@ -13,9 +13,23 @@ pub data Model {
   now: Season,
   reopened: List<Text> = [],  // the pools whose money or total weight a revision has changed
   payslips: List<Payslip> = [],
+  taken_in: List<Handover> = [],
+  made: List<Handover> = [],
+  brought_costs: Map<Text, Int> = Map(),  // by pool
+  added: Map<Text, Int> = Map(),          // to each pool's reserve
 }
 
-pub fn Model.new(given: Season) -> Model { Model { first: given, now: given } }
+pub fn Model.new(take given: Season) -> Model {
+  opening = copy given.brought_forward else return Model { first: given, now: given }
+
+  var brought_costs = Map<Text, Int>()
+  for edit pool in given.pools {
+    amount = opening.pools.get(pool.id) else continue
+    if amount > 0 { pool.reserve = amount } else { brought_costs[pool.id] = -amount }
+  }
+
+  Model { first: given, now: given, taken_in: [opening], brought_costs }
+}
 
 // Returns false, and changes nothing, if the revision should be refused.
 pub fn Model.revise(edit self, changes: [Change]) -> Bool {
@@ -31,7 +45,7 @@ pub fn Model.revise(edit self, changes: [Change]) -> Bool {
     }
   }
 
-  outcomes = Model { first: @first, now: corrected, reopened }.outcomes()
+  outcomes = Model { ..self, now: corrected, reopened }.outcomes()
   weights = outcomes.flat_map(each => each.tally.weights.values())
   if weights.any(weight => weight > most_hundredths) { return false }
   if outcomes.sum(each => each.tally.bill_at(each.rate)) > most_shillings { return false }
@@ -192,7 +206,12 @@ fn Model.declared_rate(self, pool: Pool, first: Tally) -> Int {
 }
 
 pub fn Model.outcome(self, pool: Pool) -> Outcome {
-  (first, now) = (Tally(@first, pool.id), Tally(@now, pool.id))
+  var first = Tally(@first, pool.id), now = Tally(@now, pool.id)
+  if @first.brought_forward is some(opening) {
+    first.costs += max(-(opening.pools.get(pool.id) else 0), 0)
+  }
+
+  now.costs += @brought_costs.get(pool.id) else 0
   declared = @declared_rate(pool, first)
   left_over = max(first.left_at(declared), -pool.reserve)
   put_by = if first.leaf() > 0 { left_over } else { min(left_over, @retained(first)) }
@@ -212,7 +231,7 @@ pub fn Model.outcome(self, pool: Pool) -> Outcome {
   rate = max(rate, pool.advance_rate.units)
   if not @reopened.has(pool.id) { rate = declared }
 
-  left = pool.reserve + now.income - now.costs - now.bill_at(rate)
+  left = pool.reserve + (@added.get(pool.id) else 0) + now.income - now.costs - now.bill_at(rate)
   Outcome { tally: now, rate, reserve: max(left, 0), deficit: max(-left, 0) }
 }
 
@@ -220,10 +239,13 @@ pub fn Model.outcomes(self) -> List<Outcome> { @now.pools.map(pool => @outcome(p
 
 pub fn Model.payout_to(self, grower: Str) -> Int { @outcomes().sum(each => each.payout_to(grower)) }
 
-// The model keeps no running balance. It's the change since the declaration, less what's been paid.
+// The model keeps no running balance. It's the change since the declaration, less what's been paid,
+// and with what handovers have brought in or taken out.
 pub fn Model.balance_of(self, grower: Str) -> Int {
   settled = @payslips.filter(slip => slip.grower == grower).sum(slip => slip.adjustment)
-  @payout_to(grower) - Model(@first).payout_to(grower) - settled
+  came = @taken_in.sum(handover => handover.balances.get(grower) else 0)
+  went = @made.sum(handover => handover.balances.get(grower) else 0)
+  @payout_to(grower) - Model(@first).payout_to(grower) - settled + came - went
 }
 
 pub fn Model.pay(edit self, payment: Payment) -> Payslip {
@@ -235,4 +257,39 @@ pub fn Model.pay(edit self, payment: Payment) -> Payslip {
   slip = Payslip { grower, advance, final_share, adjustment, paid, carried: balance - adjustment }
   @payslips.push(slip)
   slip
+}
+
+pub fn Model.close(edit self, id: Text, growers: [Str]) -> Handover {
+  var pools = Map<Text, Int>(), balances = Map<Text, Int>()
+  for pool in @now.pools {
+    outcome = @outcome(pool)
+    pools[pool.id] = outcome.reserve - outcome.deficit - @made.sum(each => each.pools[pool.id])
+  }
+
+  for grower in growers {
+    if @balance_of(grower) != 0 { balances[grower] = @balance_of(grower) }
+  }
+
+  handover = Handover { id, pools, balances }
+  @made.push(handover)
+  handover
+}
+
+// The handover is taken to have a new id, to name pools that exist, and to be within the limits.
+pub fn Model.bring_forward(edit self, handover: Handover) {
+  @taken_in.push(handover)
+  for pool, amount in handover.pools {
+    (added, costs) = (@added.get(pool) else 0, @brought_costs.get(pool) else 0)
+    if amount < 0 {
+      taken_back = min(-amount, added)
+      @added[pool] = added - taken_back
+      @brought_costs[pool] = costs + (-amount - taken_back)
+    } else {
+      canceled = min(amount, costs)
+      @brought_costs[pool] = costs - canceled
+      @added[pool] = added + (amount - canceled)
+    }
+
+    if @brought_costs[pool] != costs { @reopened.push_unique(pool) }
+  }
 }

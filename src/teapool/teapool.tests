@@ -21,6 +21,7 @@ table Day  | year: Int | month: Int | day: Int {
 }
 
 type Money = Int where 0 <= it <= 200_000
+type Signed = Int where -200_000 <= it <= 200_000
 type Hundredths = Int where 0 <= it <= 50_000
 type WholePercent = Int where 0 <= it <= 100
 type Cents = Int where 0 <= it <= 3000
@@ -56,7 +57,10 @@ type Step =
   | sell(Lot)
   | spend(Money, Run?)
 
-type Event = revise(Few<Step>) | pay(Few<Due>)
+type Event = revise(Few<Step>) | pay(Few<Due>) | bring(Carry)
+
+// What a handover holds.
+data Carry { fine: Signed?, standard: Signed?, balances: Few<(Grower, Signed)> }
 
 data Due { grower: Grower, advance: Money, final_share: Money }
 data Period { from: Day? = none, through: Day? = none }
@@ -92,12 +96,21 @@ fn Lot.sale(self, id: Text) -> Sale {
   Sale { id, buyer: @buyer.name, tea, price: @price }
 }
 
-fn Terms.pool(self, id: Text) -> Pool {
-  Pool { id, advance_rate: PerKg.units(@advance), reserve: @reserve, minimum_reserve: @minimum }
+fn Terms.pool(self, id: Text, opening: Handover?) -> Pool {
+  reserve = if opening is some(handover) and handover.pools.has(id) { 0 } else { @reserve }
+  Pool { id, advance_rate: PerKg.units(@advance), reserve, minimum_reserve: @minimum }
+}
+
+fn Carry.handover(self, id: Text) -> Handover {
+  var pools = Map<Text, Int>(), balances = Map<Text, Int>()
+  if @standard is some(amount) { pools["standard"] = amount }
+  if @fine is some(amount) { pools["fine"] = amount }
+  for (grower, amount) in @balances { balances[grower.name] = amount }
+  Handover { id, pools, balances }
 }
 
 // Every center and buyer has a record, so that most steps can be taken.
-fn World.season(self) -> Season {
+fn World.season(self, opening: Handover? = none) -> Season {
   leaf = @leaf + Center.all.map(center => Leaf {
     grower: :ann,
     center,
@@ -113,11 +126,12 @@ fn World.season(self) -> Season {
       draw_percent: Percentage(@draw),
       recover_percent: Percentage(@recover),
     },
-    pools: [@fine.pool("fine"), @standard.pool("standard")],
+    pools: [@fine.pool("fine", opening), @standard.pool("standard", opening)],
     batches: Run.all.map(run => Batch { id: run.name, pool: run.pool, made_kg: Weight(run.made) }),
     deliveries: List.filled_by(leaf.size, at => leaf[at].delivery("D{at}")),
     sales: List.filled_by(lots.size, at => lots[at].sale("S{at}")),
     costs: [Cost { id: "overhead", amount: @overhead }],
+    brought_forward: opening,
   }
 
   share = @fine_share else return by_policy
@@ -175,8 +189,8 @@ fn Step.change(self, given: Season, id: Text) -> Change {
 // A book and a model that are given the same events.
 type Trial { book: Book, plain: Model }
 
-fn Trial.new(world: World) -> Trial {
-  given = world.season()
+fn Trial.new(world: World, opening: Handover? = none) -> Trial {
+  given = world.season(opening)
   Trial { book: Book.declare(given), plain: Model(given) }
 }
 
@@ -193,8 +207,7 @@ fn Trial.revise(edit self, steps: [Step]) -> Revision? {
   }
 
   revision = @book.revise(id, changes)
-  expect Grower.all.map(grower => revision.by_grower().get(grower.name) else 0)
-    == Grower.all.map(grower => @plain.payout_to(grower.name) - earlier.payout_to(grower.name))
+  @expect_adjustments(revision, earlier)
 
   reached = revision.traces.flat_map(trace => trace.pools)
   expect revision.pools.all(pool => reached.has(pool.after.pool.id) or pool.after == pool.before)
@@ -208,7 +221,45 @@ fn Trial.pay(edit self, dues: [Due]) {
     final_share: due.final_share,
   })
 
-  expect @book.pay(@next_id(), payments) == payments.map(payment => @plain.pay(payment))
+  if @plain.made.is_empty() {
+    expect @book.pay(@next_id(), payments) == payments.map(payment => @plain.pay(payment))
+  } else {
+    expect @book.pay(@next_id(), payments) fails :closed
+  }
+}
+
+fn Trial.close(edit self, id: Text) -> Handover {
+  handover = @book.close(id)
+  expect handover == @plain.close(id, Grower.all.map(grower => grower.name))
+  @expect_agreement()
+  handover
+}
+
+fn Trial.bring_forward(edit self, handover: Handover) {
+  earlier = copy @plain
+  @plain.bring_forward(handover)
+  revision = @book.bring_forward(handover)
+  @expect_adjustments(revision, earlier)
+  expect revision.pools.all(
+    pool => pool.is_affected() == (handover.for_pool(pool.after.pool.id) != 0)
+  )
+}
+
+fn Trial.run(edit self, events: [Event]) {
+  for event in events {
+    match event {
+      :revise(steps) => _ = @revise(steps)
+      :pay(dues) => @pay(dues)
+      :bring(carry) => @bring_forward(carry.handover(@next_id()))
+    }
+
+    @expect_agreement()
+  }
+}
+
+fn Trial.expect_adjustments(self, revision: Revision, earlier: Model) {
+  expect Grower.all.map(grower => revision.by_grower().get(grower.name) else 0)
+    == Grower.all.map(grower => @plain.payout_to(grower.name) - earlier.payout_to(grower.name))
 }
 
 fn Trial.expect_agreement(self) {
@@ -229,16 +280,82 @@ fn Trial.expect_agreement(self) {
     == Grower.all.map(grower => @plain.balance_of(grower.name))
 }
 
-test "every revision and payment run agrees with the model" (world: World, events: List<Event>) {
-  var trial = Trial(world)
+test "every event agrees with the model, before and after each close" (
+  world: World,
+  opening: Carry?,
+  events: List<Event>,
+  after_closes: Few<Few<Event>>,
+) {
+  var trial = Trial(world, opening.map(carry => carry.handover("opening")))
   trial.expect_agreement()
-  for event in events {
-    match event {
-      :revise(steps) => _ = trial.revise(steps)
-      :pay(dues) => trial.pay(dues)
+  trial.run(events)
+  for later in after_closes {
+    _ = trial.close(trial.next_id())
+    trial.run(later)
+  }
+}
+
+// What a season's own sales leave in a pool, after its own costs and its payouts.
+fn Trial.surplus(self, at: Int) -> Int {
+  own = Model(Season { ..@plain.now, brought_forward: none }).outcomes()[at].tally
+  own.income - own.costs - @book.current[at].payouts
+}
+
+// What a season's revisions gave a grower, less what its payslips settled.
+fn Trial.unsettled(self, grower: Str) -> Int {
+  @book.current.sum(now => now.payout_to(grower))
+    - @book.declared.sum(first => first.payout_to(grower))
+    - @plain.payslips.filter(slip => slip.grower == grower).sum(slip => slip.adjustment)
+}
+
+// Late news for each of three seasons, and a payment run in the last.
+data Round { first: Few<Step>, second: Few<Step>, third: Few<Step>, dues: Few<Due> }
+
+test "no shilling is lost or counted twice over three seasons, however often they're closed" (
+  worlds: (World, World, World),
+  steps: Few<Step>,
+  dues: Few<Due>,
+  rounds: Few<Round>,
+) {
+  var first = Trial(worlds.0)
+  first.run([:revise(steps), :pay(dues)])
+
+  var second = Trial(worlds.1, first.close("first"))
+  second.pay(dues)
+
+  var third = Trial(worlds.2, second.close("second"))
+  for at, round in rounds {
+    _ = first.revise(round.first)
+    second.bring_forward(first.close("first {at}"))
+    _ = second.revise(round.second)
+    third.bring_forward(second.close("second {at}"))
+    third.run([:revise(round.third), :pay(round.dues)])
+  }
+
+  seasons = [first, second, third]
+  for at, now in third.book.current {
+    expect now.closing_reserve() - now.deficit
+      == first.plain.first.pools[at].reserve + seasons.sum(trial => trial.surplus(at))
+  }
+
+  for grower in Grower.all {
+    expect third.book.accounts.balance_of(grower.name)
+      == seasons.sum(trial => trial.unsettled(grower.name))
+  }
+}
+
+test "what's added to a reserve changes no rate, now or later" (
+  world: World,
+  steps: List<(Step, Money, Money)>,
+) {
+  var trial = Trial(world), richer = Book.declare(world.season())
+  for at, (step, fine, standard) in steps {
+    _ = richer.bring_forward(Carry { fine, standard, balances: [] }.handover("H{at}"))
+    if trial.revise([step]) is some(revision) {
+      _ = richer.revise("R{at}", [revision.traces[0].change])
     }
 
-    trial.expect_agreement()
+    expect richer.current.map(now => now.rate) == trial.book.current.map(now => now.rate)
   }
 }
 

@@ -2,12 +2,12 @@
 import ./accounts { Accounts, Payment, Payslip, carry_from, settled_for }
 import ./adjustments { Adjustment, payout, removed_earnings, total_for }
 import ./amounts { max_amount }
-import ./brought_in { Brought }
+import ./brought_in { Brought, names_only, opening_amount }
 import ./pools { Settlement, Totals, has_due_rate, is_no_heavier, keeps_policy, pays_full_rise }
 import ./rates { per_shilling }
 import ./records { Change, Records, are_no_heavier, keeps_ids, weight_toward }
 import ./refusals { Refusal }
-import ./season { Delivery, Handover, Policy, Season }
+import ./season { Delivery, Handover, Policy, Pool, Season }
 import ./tracing { costs_by_pool, income_by_pool, is_leaf_of, totals_by_pool }
 import ./weighing
 
@@ -144,25 +144,22 @@ pub fn Book.declare(given: Season) -> Book fails Refusal {
   }
 
   claim if succeeds and given.brought_forward is none {
-    result.accounts.balances.is_empty()
-      and result.event_ids.is_empty()
-      and every at, first in result.declared {
-        first.pool == given.pools[at] and first.totals.brought == 0
-      }
+    result.accounts.balances.is_empty() and result.event_ids.is_empty()
   }
 
   // Growers start with the balances that were handed over. A pool's amount is its opening reserve,
   // or a cost if it's negative.
   claim if succeeds and given.brought_forward is some(opening) {
-    result.event_ids.has(opening.id) and every grower: Text {
-      result.accounts.balance_of(grower) == opening.for_grower(grower)
-    }
+    result.event_ids.has(opening.id)
+      and names_only(result.records.pools, opening)
+      and every grower: Text {
+        result.accounts.balance_of(grower) == opening.for_grower(grower)
+      }
   }
 
-  claim if succeeds and given.brought_forward is some(opening) {
+  claim if succeeds {
     every at, first in result.declared {
-      first.pool.reserve == given.pools[at].reserve + max(opening.for_pool(first.pool.id), 0)
-        and first.totals.brought == min(opening.for_pool(first.pool.id), 0)
+      opens_with(first, given.pools[at], opening_amount(given.brought_forward, first.pool.id))
     }
   }
 
@@ -170,14 +167,14 @@ pub fn Book.declare(given: Season) -> Book fails Refusal {
 
   records = Records.new(given)
   brought = Brought.new(given.brought_forward, records.pools)
-  var declared = List<Settlement>()
-  for at, totals in brought.count_in(given.pools, totals_by_pool(records)) {
-    pool = brought.with_opening_reserve(given.pools[at])
-    settlement = pools.declare(pool, given.policy, totals) catch problem {
-      fail :unsettled(pool.id, problem)
-    }
+  prove every pool in given.pools {
+    brought.opens(pool.id, pool.reserve, opening_amount(given.brought_forward, pool.id))
+  }
 
-    declared.push(settlement)
+  opened = given.pools.map(pool => brought.with_opening_reserve(pool))
+  declared = declare_all(opened, given.policy, totals_with(brought, records))
+  prove every at, first in declared {
+    opens_with(first, given.pools[at], opening_amount(given.brought_forward, first.pool.id))
   }
 
   check_size(declared)
@@ -188,6 +185,44 @@ pub fn Book.declare(given: Season) -> Book fails Refusal {
   }
 
   book
+}
+
+fn declare_all(opened: [Pool], policy: Policy, all_totals: [Totals]) -> List<Settlement>
+    fails Refusal {
+  require opened.size == all_totals.size
+  claim if succeeds { identical(result.map(first => first.totals), all_totals) }
+  claim if succeeds {
+    every at, first in result {
+      first.pool == opened[at]
+        and has_due_rate(first, policy)
+        and keeps_policy(first, first, policy)
+    }
+  }
+
+  var declared = List<Settlement>()
+  for at, totals in all_totals {
+    settlement = pools.declare(opened[at], policy, totals) catch problem {
+      fail :unsettled(opened[at].id, problem)
+    }
+
+    declared.push(settlement)
+  }
+
+  declared
+}
+
+spec fn opens_with(first: Settlement, given: Pool, amount: Int) -> Bool {
+  Pool { ..first.pool, reserve: given.reserve } == given
+    and first.pool.reserve == given.reserve + max(amount, 0)
+    and first.totals.brought == min(amount, 0)
+}
+
+fn totals_with(brought: Brought, own: Records) -> List<Totals> {
+  claim if succeeds {
+    every at, totals in result { is_leaf_of(totals.leaf, own.pools.values()[at].id, own) }
+  }
+
+  brought.count_in(own.pools.values(), totals_by_pool(own))
 }
 
 pub spec fn season_payout(settlements: [Settlement], grower: Str) -> Int {
@@ -235,7 +270,7 @@ pub fn Book.revise(edit self, id: Str, changes: [Change]) -> Revision fails Refu
 
   var corrected = copy @records
   traces = apply_all(edit corrected, changes)
-  revised = @reopen_all(@brought.count_in(corrected.pools.values(), totals_by_pool(corrected)))
+  revised = @reopen_all(totals_with(@brought, corrected))
   current = revised.map(pool => pool.after)
   check_size(current)
 
@@ -245,6 +280,7 @@ pub fn Book.revise(edit self, id: Str, changes: [Change]) -> Revision fails Refu
   }
 
   prove if is_removal { changes.all(change => change.is_about_leaf()) }
+  prove every at, pool in revised { pool.before.pool.id == corrected.pools.values()[at].id }
   prove every pool in revised {
     if is_removal { is_no_heavier(pool.before, pool.after) }
   } by {

@@ -28,20 +28,36 @@ pub fn Book.close(edit self, id: Str) -> Handover fails Refusal {
 
   if @event_ids.has(id) { fail :repeated(:event, id) }
 
-  handover = Handover {
-    id,
-    pools: Map.of(@current, now => (now.pool.id, now.standing() - @handed_for(now.pool.id))),
-    balances: @accounts.carried(),
-  }
-
-  @handed_over = Map.of(@current, now => (now.pool.id, now.standing()))
+  handover = Handover { id, pools: @standings_less(@handed_over), balances: @accounts.carried() }
+  @handed_over = @standings_less(Map())
   @accounts = Accounts.new()
   @is_closed = true
   @event_ids.add(id)
   handover
 }
 
-fn Book.handed_for(self, pool: Str) -> Int { @handed_over.get(pool) else 0 }
+// What each pool leaves, beyond its amount in `counted`.
+fn Book.standings_less(self, counted: Map<Text, Int>) -> Map<Text, Int> {
+  claim result.keys() == @records.pools.keys()
+  claim every now in @current {
+    (result.get(now.pool.id) else 0) == now.standing() - (counted.get(now.pool.id) else 0)
+  }
+
+  prove every at, now in @current { now.pool.id == @records.pools.keys()[at] }
+  var amounts = Map<Text, Int>()
+  for at, now in @current {
+    invariant amounts.keys() == @records.pools.keys()[..at]
+    invariant every done in @current[..at] {
+      (amounts.get(done.pool.id) else 0) == done.standing() - (counted.get(done.pool.id) else 0)
+    }
+
+    amounts[now.pool.id] = now.standing() - (counted.get(now.pool.id) else 0)
+  }
+
+  amounts
+}
+
+spec fn Book.handed_for(self, pool: Str) -> Int { @handed_over.get(pool) else 0 }
 
 // Takes in a handover that an earlier season made after this one was declared. The revision has no
 // traces, and its adjustments leave out the balances that were handed over.
@@ -71,21 +87,35 @@ pub fn Book.bring_forward(edit self, handover: Handover) -> Revision fails Refus
   claim if succeeds {
     every pool in result.pools {
       pool.after.totals.brought
-        == pool.before.totals.brought + handover.for_pool(pool.before.pool.id)
+          == pool.before.totals.brought + handover.for_pool(pool.before.pool.id)
+        and pool.after.standing() + pool.after.payouts
+          == pool.before.standing() + pool.before.payouts + handover.for_pool(pool.before.pool.id)
     }
   }
 
+  claim if succeeds { names_only(@records.pools, handover) }
+
+  // What only goes into a reserve, or comes back out of it, changes no rate.
   claim if succeeds {
-    every id, amount in handover.pools { amount == 0 or @records.pools.has(id) }
+    every pool in result.pools {
+      if pool.before.totals.brought >= 0 and pool.after.totals.brought >= 0 {
+        pool.after.rate == pool.before.rate
+      }
+    }
   }
 
   if @event_ids.has(handover.id) { fail :repeated(:event, handover.id) }
 
   var brought = copy @brought
   brought.add(handover, @records.pools)
-  revised = @reopen_all(brought.count_in(@records.pools.values(), @current.map(now => now.totals)))
+  revised = @reopen_all(@current_totals_with(brought))
   current = revised.map(pool => pool.after)
   check_size(current)
+
+  prove every pool in revised { pool.after.totals.weight() == pool.before.totals.weight() } by {
+    weighing.less_leaf_weighs_less(pool.after.totals.leaf, pool.before.totals.leaf)
+    weighing.less_leaf_weighs_less(pool.before.totals.leaf, pool.after.totals.leaf)
+  }
 
   // Nothing is refused from here on.
   @accounts.bring_in(handover)
@@ -93,4 +123,14 @@ pub fn Book.bring_forward(edit self, handover: Handover) -> Revision fails Refus
   (@brought, @current) = (brought, current)
   @event_ids.add(handover.id)
   Revision { traces: [], pools: revised }
+}
+
+// The records haven't changed, so there's no need to go through them again.
+fn Book.current_totals_with(self, brought: Brought) -> List<Totals> {
+  claim if succeeds {
+    result.sum(totals => totals.income) == @current.sum(each => each.totals.income)
+      and result.sum(totals => totals.own_costs()) == @current.sum(each => each.totals.own_costs())
+  }
+
+  brought.count_in(@records.pools.values(), @current.map(now => now.totals))
 }

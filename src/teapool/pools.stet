@@ -65,6 +65,8 @@ pub type Settlement {
   claim @pool.reserve + @totals.top_up() + @reserve_movement >= 0 and @deficit >= 0
   claim if @deficit > 0 { @pool.reserve + @totals.top_up() + @reserve_movement == 0 }
   claim if @rate > @pool.advance_rate { @deficit <= odd_shillings(@totals, @rate) }
+  // No rate above the advance leans on a top-up, which a later handover could take back.
+  claim if @rate > @pool.advance_rate { @totals.left_at(@rate.units) >= -@pool.reserve }
 
 // What it adds to round up each grower's payout, and not just the whole pool's.
 spec fn odd_shillings(totals: Totals, rate: Rate) -> Int {
@@ -174,6 +176,13 @@ pub proof fn only_rounding_passes_limit(now: Settlement, declared: Settlement, p
     declared,
     policy,
   )
+}
+
+// Whatever came between, a pool whose money and weight are back as declared pays its declared rate.
+pub proof fn same_sums_restore_rate(now: Settlement, declared: Settlement, policy: Policy) {
+  require keeps_policy(now, declared, policy), has_due_rate(declared, policy)
+  require now.totals.has_same_sums(declared.totals), now.totals.weight() > 0
+  claim now.rate == declared.rate
 }
 
 // What a declaration moved to the reserve before its odd shillings. If they counted, whose leaf it

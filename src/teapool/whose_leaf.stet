@@ -1,5 +1,6 @@
 // Proves that no rate depends on whose leaf it is, now or when it was declared. Each lemma compares
-// two pools that have the same money and total weight, however their leaf is divided.
+// two pools that have the same money and total weight, however their leaf is divided, and whatever
+// later handovers have added to their reserves.
 part of pools
 
 pub proof fn declared_rate_ignores_growers(one: Settlement, other: Settlement, policy: Policy) {

@@ -1,5 +1,5 @@
 #!/usr/bin/env python3
-"""Runs a large factory's season through the built program, and audits the report."""
+"""Runs two of a large factory's seasons through the built program, and audits the reports."""
 import json
 import os
 import random
@@ -32,15 +32,27 @@ changes = [
 ]
 payments = [{"grower": f"G{n}", "advance": 900, "final_share": 8000} for n in range(GROWERS)]
 events = [{"type": "revision", "id": f"R{n}", "changes": each} for n, each in enumerate(changes)]
-events.append({"type": "payments", "id": "P", "payments": payments})
+events += [
+    {"type": "payments", "id": "P", "payments": payments},
+    {"type": "close", "id": "2026"},
+    {"type": "revision", "id": "R3",
+     "changes": [{"type": "buyer_default", "buyer": "U3", "paid": 90_000_000}]},
+    {"type": "close", "id": "late"},
+]
 
-for name, value in [("season.json", season), ("events.json", events)]:
-    with open(name, "w") as file:
-        file.write(json.dumps(value))
 
-command = [os.environ["PROGRAM"], "season.json", "events.json", "--json"]
-report = json.loads(subprocess.check_output(command))
-*revisions, payment_run = report["events"]
+def run(season, events):
+    for name, value in [("season.json", season), ("events.json", events)]:
+        with open(name, "w") as file:
+            file.write(json.dumps(value))
+
+    command = [os.environ["PROGRAM"], "season.json", "events.json", "--json"]
+    return json.loads(subprocess.check_output(command))
+
+
+report = run(season, events)
+*revisions, payment_run, close, _, late_close = report["events"]
+opening, late = close["handover"], late_close["handover"]
 
 # Following the money from the growers' side has to reach the buyers' total.
 pools = {row["pool"]: row for row in report["declared"]}
@@ -50,10 +62,26 @@ for revision in revisions:
 to_growers = (
     sum(row["payout"] for row in report["payouts"])
     + sum(slip["adjustment"] for slip in payment_run["payslips"])
-    + sum(report["carried"].values())
+    + sum(opening["balances"].values())
 )
 kept = sum(pool["reserve_movement"] - pool["deficit"] for pool in pools.values())
 spent = sum(cost["amount"] for cost in season["costs"])
 received = 1_000_000 + sum(sale["price"] for sale in season["sales"] if sale["buyer"] != "U3")
 assert to_growers + spent + kept == received, (to_growers, spent, kept, received)
 assert min(slip["paid"] for slip in payment_run["payslips"]) == 900 + 6000
+assert report["carried"] == {}
+
+# The next season has the same records, and gets both handovers. The audit then covers both seasons.
+reserves = sum(pool.pop("reserve") for pool in season["pools"])
+second = run({**season, "brought_forward": opening}, [{"type": "bring_forward", "handover": late}])
+pools = {row["pool"]: row for row in second["declared"]}
+pools.update({pool["after"]["pool"]: pool["after"] for pool in second["events"][0]["pools"]})
+
+to_growers = (
+    sum(row["payout"] for row in report["payouts"] + second["payouts"])
+    + sum(slip["adjustment"] for slip in payment_run["payslips"])
+    + sum(second["carried"].values())
+)
+kept = sum(pool["closing_reserve"] - pool["deficit"] for pool in pools.values()) - reserves
+received += 89_000_000 + sum(sale["price"] for sale in season["sales"])
+assert to_growers + 2 * spent + kept == received, (to_growers, spent, kept, received)

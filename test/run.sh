@@ -25,6 +25,11 @@ diff "$examples/report.txt" out
 expect_exit 0 "$PROGRAM" "$examples/season.json" "$examples/events.json" --json
 expect_text out '"carried":{"achieng":-2100,"baraka":-4569}'
 
+echo '[{"type": "close", "id": "2026"}]' > close.json
+expect_exit 0 "$PROGRAM" "$examples/season.json" close.json --handover
+echo '{"id":"2026","pools":{"fine":10000,"standard":9000},"balances":{}}' | diff - out
+expect_exit 1 "$PROGRAM" "$examples/season.json" --handover
+
 expect_exit 2 "$PROGRAM" missing
 expect_text err 'no such file or folder'
 

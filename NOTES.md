@@ -28,7 +28,8 @@
 10. Putting the records back as they were restores every payout. A rate is above a `declared_rate`
     only while the pool has more income after costs, or less leaf, than when it was declared.
 11. No shilling is lost or counted twice between seasons, for any grower or pool, however often a
-    season is revised and closed. A handover can't come in twice, or return to the book that made it.
+    season is revised and closed. A handover can't come in twice, or return to the book that made
+    it.
 12. Nothing brought forward cuts into an advance or overdraws a reserve.
 13. What a later handover adds to a reserve changes no rate or draw limit, now or later.
 14. A closed book makes no payments.
@@ -71,8 +72,8 @@
   Payments and closes don't reset that sum. A cost that's brought counts toward the pool's costs.
 - A handover has to give its `id`, `pools` and `balances`, and no grower's name may be blank. One
   that's brought in is shown as it was given, in its own order and with any zeros.
-- A pool that `brought_forward` names can't give a `reserve`, even if its amount is 0. A pool that it
-  doesn't name keeps its own.
+- A pool that `brought_forward` names can't give a `reserve`, even if its amount is 0. A pool that
+  it doesn't name keeps its own.
 - A later negative amount never takes back the opening reserve. It's a cost, under the draw limit.
 - What a handover adds to a reserve isn't a movement, but spending it on a deficit is.
 - A closed book passes on what it's brought, in its next handover.

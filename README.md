@@ -2,7 +2,8 @@
 
 A library that revises a tea cooperative's declared season payout when a buyer defaults or leaf
 records change. It traces each change to its quality pools, draws on their reserves, and returns new
-rates per kilogram with each grower's adjustment, which it carries into their next payments.
+rates per kilogram with each grower's adjustment, which it carries into their next payments. When
+a season closes, it hands what's still owed, and each pool's reserve or deficit, to the next.
 
 ## The command
 
@@ -10,10 +11,17 @@ rates per kilogram with each grower's adjustment, which it carries into their ne
     tmp/main examples/season.json                               # the declared payout
     tmp/main examples/season.json examples/events.json          # with revisions and payments
     tmp/main examples/season.json examples/events.json --json
+    tmp/main SEASON EVENTS --handover                           # just the last close's handover
 
 The second run prints [examples/report.txt](examples/report.txt). The command saves nothing, so keep
 the season's file as it was declared, and add each new event to the end of the other. It exits with
-1 for input that it refuses, 2 for a wrong option or an unreadable file, and 3 for lost output.
+1 for input that it refuses or for `--handover` with no close, 2 for a wrong option or an unreadable
+file, and 3 for lost output.
+
+To carry a season over, add a `close` to its events, and give what `--handover` prints as the next
+season's `brought_forward`. For late news, revise the old season, close it again under a new id, and
+add that handover to the new season's events as a `bring_forward`. A handover holds only what has
+changed since the one before, so bring in every one. Its id has to be new to both seasons.
 
 ## The library
 
@@ -26,8 +34,10 @@ Then `import coop/teapool`. [examples/demo.stet](examples/demo.stet) is a whole 
 | `Book.declare(season)` | A book, with each pool's rate, payouts, reserve and deficit |
 | `book.revise(id, changes)` | The pools that each change reached, each pool before and after, and the adjustments |
 | `book.pay(id, payments)` | A payslip for each payment, with what's added, held back and carried |
+| `book.close(id)` | A handover. From then on, the book refuses payments |
+| `book.bring_forward(handover)` | Each pool before and after, and the adjustments |
 
-Each call may fail with a `Refusal`. An id can be used only once.
+Each call may fail with a `Refusal`. An id can be used only once, and a handover's id counts as one.
 
 ## What you supply
 
@@ -43,6 +53,14 @@ Money is in whole shillings. Weights, rates and percentages have up to two decim
 | `deliveries` | `id`, `grower`, `center`, `date`, `batch`, `kg` |
 | `sales` | `id`, `buyer`, `tea` (kilograms by batch), `price` (of the lot), `unpaid`? |
 | `costs` | `id`, `amount`, `pool`? |
+| `brought_forward`? | A handover: `id`, `pools` (an amount for each), `balances` (by grower) |
+
+| An event's `type` | Fields |
+|-|-|
+| `revision` | `id`, `changes` |
+| `payments` | `id`, `payments` |
+| `close` | `id` |
+| `bring_forward` | `handover` |
 
 | A change's `type` | Fields |
 |-|-|
@@ -73,14 +91,22 @@ A payment has a `grower`, an `advance`? and a `final_share`?.
    minimum. If it's empty, they're shown as a deficit.
 6. **Carrying.** A credit goes out with the grower's next payment. A debt takes up to
    `recover_percent` of each later final share, and nothing from an advance.
+7. **Closing.** A handover has each pool's closing reserve less its deficit, and each balance that
+   isn't 0. The balances leave the book, and the pools' figures stay.
+8. **Opening.** Growers start with the balances in `brought_forward`. A pool's positive amount is
+   its opening reserve, so it can't also give a `reserve`. A negative one is a cost of that pool.
+9. **Late news.** A later handover's balances are added to the growers'. A pool's negative amount
+   takes back what such handovers added to its reserve, and the rest is a cost. A positive one
+   cancels costs that any handover brought, and the rest is added to the reserve, where it pays any
+   deficit first. That addition isn't income or a movement, and changes no rate or draw limit.
 
 ## What's proved and what's tested
 
 Proved, for every call that returns:
 
 - **The money.** In each pool, payouts + costs + reserve movement = income + deficit. The pools'
-  incomes add up to what buyers paid, and their costs to what was spent. Changes to leaf leave each
-  pool's income and costs alone.
+  incomes add up to what buyers paid, and their costs to what was spent, plus any costs that
+  handovers brought. Changes to leaf leave each pool's income and costs alone.
 - **The leaf.** A book starts with just the records that it was given, and never drops a delivery. A
   grower's weight in a pool is the sum of their recorded deliveries to its batches.
 - **The guarantee.** No grower's payout is below their weight times the guaranteed advance, in one
@@ -94,6 +120,8 @@ Proved, for every call that returns:
 - **The declared rate** is the one that you gave, or else the highest that leaves `retain_percent`
   for the reserve before the odd shillings, and never less than the advance. A later gain raises it
   as far as step 3 allows.
+- **Putting things back.** A pool that has leaf, and whose income, costs and total weight are as
+  they were declared, pays its declared rate, whatever came between.
 - **Whose leaf it is** has no say when a rate is worked out. Pools on the same terms, with the same
   money and total weight, declare the same rate, and a `declared_rate` is refused as unfunded in all
   or in none. If a revision then takes them to the same new money and weight, their rates agree.
@@ -109,11 +137,20 @@ Proved, for every call that returns:
   weight is unchanged too, it keeps its reserve.
 - **A single change** alters only the records that it names or covers. A default changes only what's
   unpaid on its own lots, and never takes money from one to give it to another.
-- **Balances** start at 0. A revision moves a grower's balance by exactly the change in their
-  payout, and a payment run by exactly what's on their payslips. A payslip adds all of a credit,
-  holds back just as much of a debt as `recover_percent` allows, and never pays less than its
-  advance.
-- **A refused revision or payment run** leaves the book as it was, and a repeated id is refused.
+- **Balances** start at what was brought forward, or else 0. A revision moves a grower's balance by
+  exactly the change in their payout, and a payment run by exactly what's on their payslips. A
+  payslip adds all of a credit, holds back just as much of a debt as `recover_percent` allows, and
+  never pays less than its advance.
+- **A close** moves each balance, whole, from the book to the handover. After any number of closes,
+  a pool's amounts add up to its reserve less its deficit at the last one. A closed book stays
+  closed, and refuses payments.
+- **A handover that's brought in** has a pool for every amount other than 0. At the opening, that
+  amount becomes the pool's reserve or a cost. Later, the pool's payouts and reserve, less its
+  deficit, move by exactly that amount, and a grower's balance by exactly what was handed over plus
+  the change in their payout.
+- **What a later handover adds to a reserve,** or takes back, leaves the rate as it was, and has no
+  say when a later rate is worked out.
+- **A refused event** leaves the book as it was, and a repeated id is refused.
 
 Only tested:
 
@@ -121,12 +158,19 @@ Only tested:
 - that a default records its whole total, and each lot's part of that;
 - which pools each sale and cost counts toward, and so that a change leaves alone the pools that
   aren't in its trace;
+- that a handover is refused past the limits, or beside a pool's own `reserve`, and that its growers
+  are in order;
 - reading and printing.
 
-The tests run generated seasons, revisions and payment runs beside a plain model, which keeps its
-own records, and beside a book in which one grower has all the leaf. They also run a season of a
-million deliveries, which takes about two seconds and 850 MB with three revisions. Each revision
-goes through all the records, so put many corrections in one. Each `correct_center` still goes
-through all the deliveries, so at that size a thousand of them take about 17 seconds.
+A book can't tell if a handover was never brought in, or was also brought into another book.
+
+The tests run generated seasons and events beside a plain model, which keeps its own records, and
+beside a book in which one grower has all the leaf. They follow every shilling through three seasons
+that are revised and closed again and again.
+
+They also run a season of a million deliveries, which takes about two seconds and 850 MB with three
+revisions. Each revision goes through all the records, so put many corrections in one. Each
+`correct_center` still goes through all the deliveries, so at that size a thousand of them take
+about 17 seconds.
 
 Ranges, ids and references between records are checked at run time, as they come in.

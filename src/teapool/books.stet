@@ -217,6 +217,7 @@ spec fn opens_with(first: Settlement, given: Pool, amount: Int) -> Bool {
     and first.totals.brought == min(amount, 0)
 }
 
+// Each pool's totals from the season's own records, with what handovers have brought it.
 fn totals_with(brought: Brought, own: Records) -> List<Totals> {
   claim if succeeds {
     every at, totals in result { is_leaf_of(totals.leaf, own.pools.values()[at].id, own) }

@@ -17,12 +17,10 @@ pub fn Brought.for_grower(self, grower: Str) -> Int { @by_grower.get(grower) els
 
 // Whether this is just what was brought before, and one more handover.
 pub spec fn Brought.adds(self, handover: Handover, before: Brought) -> Bool {
-  (every pool: Text {
-    @for_pool(pool) == before.for_pool(pool) + handover.for_pool(pool)
-  })
-    and every grower: Text {
-      @for_grower(grower) == before.for_grower(grower) + handover.for_grower(grower)
-    }
+  every id: Text {
+    @for_pool(id) == before.for_pool(id) + handover.for_pool(id)
+      and @for_grower(id) == before.for_grower(id) + handover.for_grower(id)
+  }
 }
 
 pub spec fn opening_amount(opening: Handover?, pool: Str) -> Int {

@@ -1,11 +1,14 @@
 # Notes
 
 ## Open questions for the owner
-- **Should a season that gives its own `reserve` take a `bring_forward` for that pool?** Assumed so,
-  since any book accepts one. But a handover doesn't say whether it's a season's first. If the
-  reserve was copied by hand, and the first handover then comes in as an event, it's counted twice.
-- **Should a close be refused if it hands over an amount past 100 trillion?** Assumed not, since the
-  limit is on what's brought in. No book can then take that handover.
+- **After a revision, should the run of final shares count its adjustment only once?** Assumed so,
+  since rules 3 and 6 demand it. A share "as the book then stands" already holds a change that's
+  also in the grower's balance, so the run first takes that part out of the balance. If Coast
+  Traders pays 10,000 in the example, achieng's share falls from 17,400 to 7,800. She's paid 7,800
+  and carries nothing. Holding back her balance of -9,600 too would charge her twice.
+- **Should a rise that was paid before that run come off the share in full?** Assumed not, since the
+  run holds back only what `recover_percent` allows. If the rise went out with an advance, the share
+  has it again, so it counts as a debt. What can't be held back is overpaid for now, and carried.
 
 ## Rules that must always hold
 1. In every pool, grower payouts, costs and the reserve's movement equal its income to the shilling,
@@ -33,6 +36,8 @@
 12. Nothing brought forward cuts into an advance or overdraws a reserve.
 13. What a later handover adds to a reserve changes no rate or draw limit, now or later.
 14. A closed book makes no payments.
+15. A book makes its run of final shares once at most, and leaves out nobody who has leaf.
+16. That run changes no pool's figures.
 
 ## Other rules that a user would notice
 - Advances are taken to have been paid in full, at the pool's one rate, on the recorded weight. So
@@ -77,3 +82,9 @@
 - A later negative amount never takes back the opening reserve. It's a cost, under the draw limit.
 - What a handover adds to a reserve isn't a movement, but spending it on a deficit is.
 - A closed book passes on what it's brought, in its next handover.
+- A close isn't refused for its size, even if no book could take its handover.
+- A final share leaves out the advance, so the advance on weight that was removed or added stays in
+  the balance. The run of final shares holds it back or adds it, as an adjustment.
+- In that run, a grower with no leaf gets a payslip if their balance isn't 0, either before or after
+  the change in their share is taken out of it.
+- That run counts as made even if it pays nothing.

@@ -23,6 +23,10 @@ season's `brought_forward`. For late news, revise the old season, close it again
 add that handover to the new season's events as a `bring_forward`. A handover holds only what has
 changed since the one before, so bring in every one. Its id has to be new to both seasons.
 
+**A reserve that you copy by hand can be counted twice.** A season that gives its own `reserve` may
+take a `bring_forward`. But the last season's first handover holds that same reserve, so if it comes
+in too, the book counts both.
+
 ## The library
 
     stet add PATH/TO/src/teapool coop/teapool

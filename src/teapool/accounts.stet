@@ -69,6 +69,16 @@ internal fn Accounts.bring_in(edit self, handover: Handover) {
   for grower, amount in handover.balances { @balances.get_or_insert(grower, 0) += amount }
 }
 
+// Takes out of each balance the change in that grower's final share since it was declared.
+internal fn Accounts.deduct_share_changes(
+  edit self,
+  declared: Map<Text, Int>,
+  current: Map<Text, Int>,
+) {
+  for grower, share in declared { @balances.get_or_insert(grower, 0) += share }
+  for grower, share in current { @balances.get_or_insert(grower, 0) -= share }
+}
+
 internal fn Accounts.pay_all(
   edit self,
   payments: [Payment],

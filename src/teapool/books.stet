@@ -11,7 +11,7 @@ import ./season { Delivery, Handover, Policy, Pool, Season }
 import ./tracing { costs_by_pool, income_by_pool, is_leaf_of, totals_by_pool }
 import ./weighing
 
-part guarantee, handovers
+part final_shares, guarantee, handovers
 
 pub type Book {
   pub readonly policy: Policy,
@@ -21,6 +21,7 @@ pub type Book {
   pub readonly current: List<Settlement>,   // the same pools, after all revisions so far
   pub readonly accounts: Accounts = Accounts.new(),
   pub readonly event_ids: Set<Text> = Set(),
+  pub readonly has_paid_shares: Bool = false,  // in the run of final shares, or in any payment
   pub readonly is_closed: Bool = false,
   pub readonly handed_over: Map<Text, Int> = Map(),  // by pool, over all closes so far
 }
@@ -446,5 +447,6 @@ pub fn Book.pay(edit self, id: Str, payments: [Payment]) -> List<Payslip> fails 
   if @is_closed { fail :closed }
 
   @event_ids.add(id)
+  if payments.any(payment => payment.final_share > 0) { @has_paid_shares = true }
   @accounts.pay_all(payments, @policy.recover_percent)
 }

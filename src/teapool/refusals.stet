@@ -13,6 +13,7 @@ pub type Refusal =
   | nothing_weighed(center: Text)
   | unsettled(pool: Text, problem: PoolProblem)
   | closed
+  | shares_paid
   | two_reserves(pool: Text)
 
 Refusal is Shown {
@@ -27,6 +28,7 @@ Refusal is Shown {
       :nothing_weighed(center) => "center \"{center}\" has no deliveries in that period"
       :unsettled(pool, problem) => "pool \"{pool}\": {problem.message}"
       :closed => "the season is closed"
+      :shares_paid => "final shares have already been paid"
       :two_reserves(pool) => "pool \"{pool}\" is brought forward, so it can't give a reserve"
     }
   }

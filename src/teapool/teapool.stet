@@ -1,5 +1,6 @@
 // Revises a tea cooperative's declared season payout. Start with `Book.declare`, and then call the
 // book's `revise` when sales or leaf records change, and its `pay` for each later payment run.
+// Its `pay_final_shares` works out every grower's final share, and pays them all in one run.
 // Its `close` makes a handover for the next season, which opens with it or calls `bring_forward`.
 
 pub module

@@ -11,7 +11,8 @@ pub fn text(answer: Report) -> Text {
   for outcome in answer.events {
     blocks += match outcome {
       :revision(revised) => revision(revised)
-      :payments(paid) => payments(paid)
+      :payments(paid) => payments("Payments", paid)
+      :final_shares(paid) => payments("Final shares", paid)
       :close(closed) => handover("Handed over", closed.handover)
       :bring_forward(brought) => handover("Brought forward", brought.handover)
         + pool_changes(brought.pools, brought.adjustments)
@@ -63,7 +64,7 @@ fn pool_changes(affected: [PoolChange], by_grower: Map<Text, Int>) -> List<Text>
   ]
 }
 
-fn payments(paid: Paid) -> List<Text> {
+fn payments(title: Str, paid: Paid) -> List<Text> {
   payslips = paid.payslips.map(
     slip => cells(
       [slip.grower],
@@ -72,7 +73,7 @@ fn payments(paid: Paid) -> List<Text> {
   )
 
   [
-    heading("Payments {paid.id}"),
+    heading("{title} {paid.id}"),
     columns(["Grower"], ["Advance", "Final share", "Adjustment", "Paid", "Carried"], payslips),
   ]
 }

@@ -242,3 +242,44 @@ test "a later handover, as JSON" with scenarios {
       and brought.pools.map(pool => pool.after.closing_reserve) == [12_001]
   })
 }
+
+const shares_json = `{"type":"final_shares","id":"F1"}`
+
+test "the run of final shares is shown as a payment run is" with scenarios {
+  with_tool(() => {
+    write_file("shares", "[{shares_json}]")
+    expect run_command("season shares").stdout.cut_text("43,218\n\n").1 == """
+      == Final shares F1 ==
+
+      Grower   Advance  Final share  Adjustment    Paid  Carried
+      achieng        0       17,400           0  17,400        0
+      baraka         0       24,392           0  24,392        0
+      chebet         0       19,208           0  19,208        0
+
+      == Carried forward ==
+
+      No adjustments.
+
+      """
+
+    expect run_command("season shares --json").stdout.contains(
+      `"events":[{"type":"final_shares","id":"F1","payslips":[{"grower":"achieng","advance":0,`
+        + `"final_share":17400,"adjustment":0,"paid":17400,"carried":0},{"grower":"baraka",`
+    )
+  })
+}
+
+test "a refused run of final shares is named" with scenarios {
+  with_tool(() => {
+    write_file("bad", "[{shares_json}, {shares_json.replace("F1", "F2")}]")
+    expect run_command("season bad")
+      == refused(`final shares "F2": final shares have already been paid`)
+
+    write_file("bad", events_then([shares_json]))
+    expect run_command("season bad")
+      == refused(`final shares "F1": final shares have already been paid`)
+
+    write_file("bad", "[{close_json}, {shares_json}]")
+    expect run_command("season bad") == refused(`final shares "F1": the season is closed`)
+  })
+}

@@ -2,9 +2,16 @@
 import json { Json }
 import ./teapool/teapool { Book, Change, Handover, Kg, Payment, Payslip, Rate, Season, Settlement }
 
-pub type Event = revision(Changes) | payments(PaymentRun) | close(Closing) | bring_forward(Bringing)
+pub type Event =
+  | revision(Changes)
+  | payments(PaymentRun)
+  | final_shares(ShareRun)
+  | close(Closing)
+  | bring_forward(Bringing)
+
 pub data Changes { id: Text, changes: List<Change> }
 pub data PaymentRun { id: Text, payments: List<Payment> }
+pub data ShareRun { id: Text }
 pub data Closing { id: Text }
 pub data Bringing { handover: Handover }
 pub Event is Json { tag = :member("type") }
@@ -17,7 +24,13 @@ pub data Report is Json {
   carried: Map<Text, Int> = Map(),  // each balance that's still open
 }
 
-pub type Outcome = revision(Revised) | payments(Paid) | close(Closed) | bring_forward(BroughtIn)
+pub type Outcome =
+  | revision(Revised)
+  | payments(Paid)
+  | final_shares(Paid)
+  | close(Closed)
+  | bring_forward(BroughtIn)
+
 pub Outcome is Json { tag = :member("type") }
 
 pub data Revised {
@@ -104,6 +117,13 @@ fn run_event(edit book: Book, event: Event) -> Outcome {
       }
 
       :payments(Paid { id, payslips })
+    }
+    :final_shares(ShareRun { id }) => {
+      payslips = book.pay_final_shares(id) catch why {
+        fail Refused { place: "final shares \"{id}\"", why }
+      }
+
+      :final_shares(Paid { id, payslips })
     }
     :close(Closing { id }) => {
       handover = book.close(id) catch why { fail Refused { place: "close \"{id}\"", why } }

@@ -13,6 +13,7 @@ pub data Model {
   now: Season,
   reopened: List<Text> = [],  // the pools whose money or total weight a revision has changed
   payslips: List<Payslip> = [],
+  run_shares: Map<Text, Int>? = none,  // by grower, once the run of final shares is made
   taken_in: List<Handover> = [],
   made: List<Handover> = [],
   brought_costs: Map<Text, Int> = Map(),  // by pool
@@ -239,13 +240,20 @@ pub fn Model.outcomes(self) -> List<Outcome> { @now.pools.map(pool => @outcome(p
 
 pub fn Model.payout_to(self, grower: Str) -> Int { @outcomes().sum(each => each.payout_to(grower)) }
 
-// The model keeps no running balance. It's the change since the declaration, less what's been paid,
-// and with what handovers have brought in or taken out.
+pub fn Model.advance_to(self, grower: Str) -> Int {
+  @now.pools.sum(pool => pay_for(@outcome(pool).weight_of(grower), pool.advance_rate.units))
+}
+
+fn Model.share_of(self, grower: Str) -> Int { @payout_to(grower) - @advance_to(grower) }
+
+// The model keeps no running balance. It's the payout beyond the declared advance and the final
+// share, less what's been settled, and with what handovers have brought in or taken out.
 pub fn Model.balance_of(self, grower: Str) -> Int {
   settled = @payslips.filter(slip => slip.grower == grower).sum(slip => slip.adjustment)
   came = @taken_in.sum(handover => handover.balances.get(grower) else 0)
   went = @made.sum(handover => handover.balances.get(grower) else 0)
-  @payout_to(grower) - Model(@first).payout_to(grower) - settled + came - went
+  share = if @run_shares is some(shares) { shares[grower] } else { Model(@first).share_of(grower) }
+  @payout_to(grower) - Model(@first).advance_to(grower) - share - settled + came - went
 }
 
 pub fn Model.pay(edit self, payment: Payment) -> Payslip {
@@ -257,6 +265,27 @@ pub fn Model.pay(edit self, payment: Payment) -> Payslip {
   slip = Payslip { grower, advance, final_share, adjustment, paid, carried: balance - adjustment }
   @payslips.push(slip)
   slip
+}
+
+pub fn Model.has_paid_shares(self) -> Bool {
+  @run_shares is not none or @payslips.any(slip => slip.final_share > 0)
+}
+
+pub fn Model.pay_final_shares(edit self, growers: [Str]) -> List<Payslip> {
+  before = copy self
+  var shares = Map<Text, Int>()
+  for grower in growers { shares[grower] = @share_of(grower) }
+  @run_shares = shares
+
+  var payslips = List<Payslip>()
+  for grower, final_share in shares {
+    has_leaf = @now.deliveries.any(each => each.grower == grower and each.kg > 0)
+    if has_leaf or before.balance_of(grower) != 0 or @balance_of(grower) != 0 {
+      payslips.push(@pay(Payment { grower, final_share }))
+    }
+  }
+
+  payslips
 }
 
 pub fn Model.close(edit self, id: Text, growers: [Str]) -> Handover {

@@ -57,7 +57,7 @@ type Step =
   | sell(Lot)
   | spend(Money, Run?)
 
-type Event = revise(Few<Step>) | pay(Few<Due>) | bring(Carry)
+type Event = revise(Few<Step>) | pay(Few<Due>) | pay_final_shares | bring(Carry)
 
 // What a handover holds.
 data Carry { fine: Signed?, standard: Signed?, balances: Few<(Grower, Signed)> }
@@ -228,6 +228,18 @@ fn Trial.pay(edit self, dues: [Due]) {
   }
 }
 
+fn Trial.pay_final_shares(edit self) {
+  id = @next_id()
+  if not @plain.made.is_empty() {
+    expect @book.pay_final_shares(id) fails :closed
+  } else if @plain.has_paid_shares() {
+    expect @book.pay_final_shares(id) fails :shares_paid
+  } else {
+    growers = Grower.all.map(grower => grower.name)
+    expect @book.pay_final_shares(id) == @plain.pay_final_shares(growers)
+  }
+}
+
 fn Trial.close(edit self, id: Text) -> Handover {
   handover = @book.close(id)
   expect handover == @plain.close(id, Grower.all.map(grower => grower.name))
@@ -250,6 +262,7 @@ fn Trial.run(edit self, events: [Event]) {
     match event {
       :revise(steps) => _ = @revise(steps)
       :pay(dues) => @pay(dues)
+      :pay_final_shares => @pay_final_shares()
       :bring(carry) => @bring_forward(carry.handover(@next_id()))
     }
 
@@ -292,6 +305,37 @@ test "every event agrees with the model, before and after each close" (
   for later in after_closes {
     _ = trial.close(trial.next_id())
     trial.run(later)
+  }
+}
+
+// What may come before the run of final shares, or after it.
+data Month { steps: Few<Step>, carry: Carry?, advances: Few<(Grower, Money)> }
+
+fn Month.events(self) -> List<Event> {
+  var events: List<Event> = [:revise(@steps)]
+  if @carry is some(carry) { events.push(:bring(carry)) }
+  events + [:pay(@advances.map(((grower, advance)) => Due { grower, advance, final_share: 0 }))]
+}
+
+test "whenever the final shares are paid, a grower gets just their payout in all" (
+  world: World,
+  opening: Carry?,
+  before: Few<Month>,
+  after: Few<Month>,
+) {
+  var trial = Trial(world, opening.map(carry => carry.handover("opening")))
+  declared = copy trial.plain
+  for month in before { trial.run(month.events()) }
+  trial.run([:pay_final_shares])
+  for month in after { trial.run(month.events() + [:pay_final_shares]) }
+
+  handover = trial.close("closing")
+  for grower in Grower.all.map(each => each.name) {
+    // The advances on these payslips are for the next season's leaf.
+    payslips = trial.plain.payslips.filter(slip => slip.grower == grower)
+    received = declared.advance_to(grower) + payslips.sum(slip => slip.paid - slip.advance)
+    expect received + handover.for_grower(grower)
+      == trial.plain.payout_to(grower) + trial.book.brought.for_grower(grower)
   }
 }
 

@@ -50,15 +50,20 @@ def run(season, events):
     return json.loads(subprocess.check_output(command))
 
 
+def pools_after(report, revisions):
+    pools = {row["pool"]: row for row in report["declared"]}
+    for revision in revisions:
+        pools.update({pool["after"]["pool"]: pool["after"] for pool in revision["pools"]})
+
+    return pools
+
+
 report = run(season, events)
 *revisions, payment_run, close, _, late_close = report["events"]
 opening, late = close["handover"], late_close["handover"]
 
 # Following the money from the growers' side has to reach the buyers' total.
-pools = {row["pool"]: row for row in report["declared"]}
-for revision in revisions:
-    pools.update({pool["after"]["pool"]: pool["after"] for pool in revision["pools"]})
-
+pools = pools_after(report, revisions)
 to_growers = (
     sum(row["payout"] for row in report["payouts"])
     + sum(slip["adjustment"] for slip in payment_run["payslips"])
@@ -74,9 +79,7 @@ assert report["carried"] == {}
 # The next season has the same records, and gets both handovers. The audit then covers both seasons.
 reserves = sum(pool.pop("reserve") for pool in season["pools"])
 second = run({**season, "brought_forward": opening}, [{"type": "bring_forward", "handover": late}])
-pools = {row["pool"]: row for row in second["declared"]}
-pools.update({pool["after"]["pool"]: pool["after"] for pool in second["events"][0]["pools"]})
-
+pools = pools_after(second, second["events"])
 to_growers = (
     sum(row["payout"] for row in report["payouts"] + second["payouts"])
     + sum(slip["adjustment"] for slip in payment_run["payslips"])
@@ -85,3 +88,18 @@ to_growers = (
 kept = sum(pool["closing_reserve"] - pool["deficit"] for pool in pools.values()) - reserves
 received += 89_000_000 + sum(sale["price"] for sale in season["sales"])
 assert to_growers + 2 * spent + kept == received, (to_growers, spent, kept, received)
+
+# If that season is revised and then pays its final shares, the growers get just what they're due.
+report = run(
+    {**season, "brought_forward": opening}, events[:3] + [{"type": "final_shares", "id": "F1"}]
+)
+*revisions, share_run = report["events"]
+pools = pools_after(report, revisions)
+to_growers = (
+    sum(row["advance"] for row in report["payouts"])
+    + sum(slip["paid"] for slip in share_run["payslips"])
+    + sum(report["carried"].values())
+)
+due = sum(pool["payouts"] for pool in pools.values()) + sum(opening["balances"].values())
+assert to_growers == due, (to_growers, due)
+assert [slip["grower"] for slip in share_run["payslips"]] == sorted(f"G{n}" for n in range(GROWERS))

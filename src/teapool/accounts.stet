@@ -15,12 +15,16 @@ pub data Payslip {
   carried: Int,  // left for later payments
 }
 
-// Whether a payslip makes this payment, with all of any credit, or as much of a debt as the policy
-// allows and no more.
+// Whether a payslip makes this payment, and follows the policy.
 pub spec fn Payslip.settles(self, payment: Payment, recover_percent: Percent) -> Bool {
-  most_held = payment.final_share * recover_percent.units / 10_000
   (@grower, @advance, @final_share) == (payment.grower, payment.advance, payment.final_share)
-    and @paid == @advance + @final_share + @adjustment
+    and @follows(recover_percent)
+}
+
+// Whether it adds all of any credit, or holds back as much of a debt as it may and no more.
+pub spec fn Payslip.follows(self, recover_percent: Percent) -> Bool {
+  most_held = @final_share * recover_percent.units / 10_000
+  @paid == @advance + @final_share + @adjustment
     and -@adjustment <= most_held
     and (@carried == 0 or (@carried < 0 and -@adjustment == most_held))
 }
@@ -66,7 +70,7 @@ internal fn Accounts.bring_in(edit self, handover: Handover) {
     @balance_of(grower) == (old self).balance_of(grower) + handover.for_grower(grower)
   }
 
-  for grower, amount in handover.balances { @balances.get_or_insert(grower, 0) += amount }
+  @credit_all(handover.balances)
 }
 
 // Takes out of each balance the change in that grower's final share since it was declared.
@@ -75,8 +79,29 @@ internal fn Accounts.deduct_share_changes(
   declared: Map<Text, Int>,
   current: Map<Text, Int>,
 ) {
-  for grower, share in declared { @balances.get_or_insert(grower, 0) += share }
-  for grower, share in current { @balances.get_or_insert(grower, 0) -= share }
+  claim every grower: Text {
+    (old self).balance_of(grower) - @balance_of(grower)
+      == (current.get(grower) else 0) - (declared.get(grower) else 0)
+  }
+
+  @credit_all(declared)
+  @charge_all(current)
+}
+
+fn Accounts.credit_all(edit self, amounts: Map<Text, Int>) {
+  claim every grower: Text {
+    @balance_of(grower) == (old self).balance_of(grower) + (amounts.get(grower) else 0)
+  }
+
+  for grower, amount in amounts { @balances.get_or_insert(grower, 0) += amount }
+}
+
+fn Accounts.charge_all(edit self, amounts: Map<Text, Int>) {
+  claim every grower: Text {
+    @balance_of(grower) == (old self).balance_of(grower) - (amounts.get(grower) else 0)
+  }
+
+  for grower, amount in amounts { @balances.get_or_insert(grower, 0) -= amount }
 }
 
 internal fn Accounts.pay_all(
@@ -95,6 +120,12 @@ internal fn Accounts.pay_all(
   }
 
   claim carry_from(result, old self)
+  claim if payments.all_distinct(payment => payment.grower) {
+    every slip in result {
+      slip.adjustment + slip.carried == (old self).balance_of(slip.grower)
+        and slip.carried == @balance_of(slip.grower)
+    }
+  }
 
   var payslips = List<Payslip>()
   for payment in payments { payslips.push(@pay(payment, recover_percent)) }

@@ -4,7 +4,7 @@ import ./adjustments { Adjustment, payout, removed_earnings, total_for }
 import ./amounts { max_amount }
 import ./brought_in { Brought, names_only, opening_amount }
 import ./pools { Settlement, Totals, has_due_rate, is_no_heavier, keeps_policy, pays_full_rise }
-import ./rates { per_shilling }
+import ./rates { earned, per_shilling }
 import ./records { Change, Records, are_no_heavier, keeps_ids, weight_toward }
 import ./refusals { Refusal }
 import ./season { Delivery, Handover, Policy, Pool, Season }
@@ -65,6 +65,11 @@ pub type Book {
       if (old @event_ids).has(id) { @event_ids.has(id) }
     }
   }
+  // A book never forgets that final shares were paid, so it makes their run once at most.
+  claim every method {
+    if old @has_paid_shares { @has_paid_shares }
+  }
+  claim every method except [pay, pay_final_shares] { @has_paid_shares == old @has_paid_shares }
   // A closed book stays closed, and only a close hands anything over.
   claim every method {
     if old @is_closed { @is_closed }
@@ -165,6 +170,7 @@ pub fn Book.declare(given: Season) -> Book fails Refusal {
   }
 
   claim if succeeds { not result.is_closed and result.handed_over.is_empty() }
+  claim if succeeds { not result.has_paid_shares }
 
   records = Records.new(given)
   brought = Brought.new(given.brought_forward, records.pools)
@@ -432,6 +438,10 @@ pub fn Book.pay(edit self, id: Str, payments: [Payment]) -> List<Payslip> fails 
 
   claim if succeeds {
     every at, slip in result { slip.settles(payments[at], @policy.recover_percent) }
+  }
+
+  claim if succeeds {
+    @has_paid_shares == (old @has_paid_shares or payments.any(payment => payment.final_share > 0))
   }
 
   claim if succeeds { carry_from(result, old @accounts) }

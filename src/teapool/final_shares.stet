@@ -1,9 +1,63 @@
 // Pays every grower's final share in one run.
 part of books
 
+pub spec fn has_leaf(settlements: [Settlement], grower: Str) -> Bool {
+  settlements.any(pool => pool.kg_of(grower) > 0)
+}
+
+// A grower's payout less their advance, over all pools.
+pub spec fn season_share(settlements: [Settlement], grower: Str) -> Int {
+  settlements.sum(pool => pool_share(pool, grower))
+}
+
+spec fn pool_share(pool: Settlement, grower: Str) -> Int {
+  payout(pool, grower) - earned(pool.kg_of(grower).units, pool.pool.advance_rate.units)
+}
+
 // Makes a payslip for each grower who has leaf or a balance, in order of name. It's refused if any
 // final share has been paid already. As for a revision, `id` has to be new.
 pub fn Book.pay_final_shares(edit self, id: Str) -> List<Payslip> fails Refusal {
+  claim fails == ((old @event_ids).has(id) or old @is_closed or old @has_paid_shares)
+  claim if fails { identical(self, old self) } else { @has_paid_shares and @event_ids.has(id) }
+  claim identical(@records, old @records) and identical(@current, old @current)
+
+  // Nobody is left out or paid twice.
+  claim if succeeds {
+    every grower: Text {
+      result.any(slip => slip.grower == grower) == (old self).is_in_run(grower)
+    }
+  }
+
+  claim if succeeds {
+    every at in 1..result.size { result[at - 1].grower < result[at].grower }
+  }
+
+  claim if succeeds {
+    every slip in result {
+      slip.advance == 0
+        and slip.final_share == season_share(@current, slip.grower)
+        and slip.follows(@policy.recover_percent)
+    }
+  }
+
+  // No adjustment counts twice. A balance holds all that revisions did to a grower's payout, so
+  // they're due just that and the share that was declared.
+  claim if succeeds {
+    every slip in result {
+      slip.paid + slip.carried
+        == season_share(@declared, slip.grower) + (old @accounts).balance_of(slip.grower)
+    }
+  }
+
+  // The book keeps just what the payslips show as carried.
+  claim if succeeds {
+    every slip in result { @accounts.balance_of(slip.grower) == slip.carried }
+  }
+
+  claim every grower: Text {
+    (old self).is_in_run(grower) or @accounts.balance_of(grower) == 0
+  }
+
   if @event_ids.has(id) { fail :repeated(:event, id) }
   if @is_closed { fail :closed }
   if @has_paid_shares { fail :shares_paid }
@@ -14,15 +68,37 @@ pub fn Book.pay_final_shares(edit self, id: Str) -> List<Payslip> fails Refusal 
   // What revisions did to these shares was also posted to the balances, and mustn't count twice.
   @accounts.deduct_share_changes(shares_by_grower(@declared), shares)
 
-  growers = Set.of(shares.keys() + had_balances + @accounts.carried().keys()).keys().sorted()
+  growers = sorted_unique(shares.keys() + had_balances + @accounts.carried().keys())
   payments = growers.map(grower => Payment { grower, final_share: shares.get(grower) else 0 })
   @event_ids.add(id)
   @has_paid_shares = true
   @accounts.pay_all(payments, @policy.recover_percent)
 }
 
+// A grower who lost all their leaf has a balance once their declared share is taken out of it.
+spec fn Book.is_in_run(self, grower: Str) -> Bool {
+  has_leaf(@current, grower)
+    or @accounts.balance_of(grower) != 0
+    or season_share(@declared, grower) != 0
+}
+
+fn sorted_unique(growers: [Text]) -> List<Text> {
+  claim every grower: Text { result.has(grower) == growers.has(grower) }
+  claim every at in 1..result.size { result[at - 1] < result[at] }
+  claim result.all_distinct(grower => grower)
+
+  var names = growers.sorted()
+  names.dedup()
+  names
+}
+
 // The final share of each grower who has leaf, added up over the pools.
 fn shares_by_grower(settlements: [Settlement]) -> Map<Text, Int> {
+  claim every grower: Text { result.has(grower) == has_leaf(settlements, grower) }
+  claim every grower: Text {
+    (result.get(grower) else 0) == season_share(settlements, grower)
+  }
+
   var shares = Map<Text, Int>()
   for pool in settlements {
     for grower, kg in pool.totals.leaf {

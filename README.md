@@ -2,8 +2,9 @@
 
 A library that revises a tea cooperative's declared season payout when a buyer defaults or leaf
 records change. It traces each change to its quality pools, draws on their reserves, and returns new
-rates per kilogram with each grower's adjustment, which it carries into their next payments. When
-a season closes, it hands what's still owed, and each pool's reserve or deficit, to the next.
+rates per kilogram with each grower's adjustment, which it carries into their next payments. It
+can pay every grower's final share in one run. When a season closes, it hands what's still owed, and
+each pool's reserve or deficit, to the next.
 
 ## The command
 
@@ -17,6 +18,10 @@ The second run prints [examples/report.txt](examples/report.txt). The command sa
 the season's file as it was declared, and add each new event to the end of the other. It exits with
 1 for input that it refuses or for `--handover` with no close, 2 for a wrong option or an unreadable
 file, and 3 for lost output.
+
+To pay the final shares, add `{"type":"final_shares","id":"F1"}` to the events. A book makes that
+run once. It's refused after a close, or after any payment with a `final_share` above 0. Payments
+that you type in afterwards aren't checked against it.
 
 To carry a season over, add a `close` to its events, and give what `--handover` prints as the next
 season's `brought_forward`. For late news, revise the old season, close it again under a new id, and
@@ -38,6 +43,7 @@ Then `import coop/teapool`. [examples/demo.stet](examples/demo.stet) is a whole 
 | `Book.declare(season)` | A book, with each pool's rate, payouts, reserve and deficit |
 | `book.revise(id, changes)` | The pools that each change reached, each pool before and after, and the adjustments |
 | `book.pay(id, payments)` | A payslip for each payment, with what's added, held back and carried |
+| `book.pay_final_shares(id)` | A payslip for each grower who has leaf or a balance, in order of name |
 | `book.close(id)` | A handover. From then on, the book refuses payments |
 | `book.bring_forward(handover)` | Each pool before and after, and the adjustments |
 
@@ -63,6 +69,7 @@ Money is in whole shillings. Weights, rates and percentages have up to two decim
 |-|-|
 | `revision` | `id`, `changes` |
 | `payments` | `id`, `payments` |
+| `final_shares` | `id` |
 | `close` | `id` |
 | `bring_forward` | `handover` |
 
@@ -95,14 +102,17 @@ A payment has a `grower`, an `advance`? and a `final_share`?.
    minimum. If it's empty, they're shown as a deficit.
 6. **Carrying.** A credit goes out with the grower's next payment. A debt takes up to
    `recover_percent` of each later final share, and nothing from an advance.
-7. **Closing.** A handover has each pool's closing reserve less its deficit, and each balance that
+7. **Final shares.** The run pays each grower their payout less their advance, as the book then
+   stands, over all pools. That already holds what revisions did to their share, so the run takes
+   that change out of their balance. The rest is added or held back as in step 6.
+8. **Closing.** A handover has each pool's closing reserve less its deficit, and each balance that
    isn't 0. The balances leave the book, and the pools' figures stay.
-8. **Opening.** Growers start with the balances in `brought_forward`. A pool's positive amount is
+9. **Opening.** Growers start with the balances in `brought_forward`. A pool's positive amount is
    its opening reserve, so it can't also give a `reserve`. A negative one is a cost of that pool.
-9. **Late news.** A later handover's balances are added to the growers'. A pool's negative amount
-   takes back what such handovers added to its reserve, and the rest is a cost. A positive one
-   cancels costs that any handover brought, and the rest is added to the reserve, where it pays any
-   deficit first. That addition isn't income or a movement, and changes no rate or draw limit.
+10. **Late news.** A later handover's balances are added to the growers'. A pool's negative amount
+    takes back what such handovers added to its reserve, and the rest is a cost. A positive one
+    cancels costs that any handover brought, and the rest is added to the reserve, where it pays any
+    deficit first. That addition isn't income or a movement, and changes no rate or draw limit.
 
 ## What's proved and what's tested
 
@@ -142,9 +152,14 @@ Proved, for every call that returns:
 - **A single change** alters only the records that it names or covers. A default changes only what's
   unpaid on its own lots, and never takes money from one to give it to another.
 - **Balances** start at what was brought forward, or else 0. A revision moves a grower's balance by
-  exactly the change in their payout, and a payment run by exactly what's on their payslips. A
+  exactly the change in their payout, and a typed payment run by exactly what's on their payslips. A
   payslip adds all of a credit, holds back just as much of a debt as `recover_percent` allows, and
   never pays less than its advance.
+- **The run of final shares** is refused just for a used id, a closed book, an earlier run or an
+  earlier payment with a final share. It changes no pool's figures. Everyone with leaf or a balance
+  gets one payslip, in order of name, with no advance and their share as the book stands. What
+  they're paid and then carry comes to their declared share plus their balance before the run, so no
+  adjustment counts twice.
 - **A close** moves each balance, whole, from the book to the handover. After any number of closes,
   a pool's amounts add up to its reserve less its deficit at the last one. A closed book stays
   closed, and refuses payments.
@@ -170,11 +185,12 @@ A book can't tell if a handover was never brought in, or was also brought into a
 
 The tests run generated seasons and events beside a plain model, which keeps its own records, and
 beside a book in which one grower has all the leaf. They follow every shilling through three seasons
-that are revised and closed again and again.
+that are revised and closed again and again, and through a season that's revised before and after
+its run of final shares.
 
 They also run a season of a million deliveries, which takes about two seconds and 850 MB with three
 revisions. Each revision goes through all the records, so put many corrections in one. Each
 `correct_center` still goes through all the deliveries, so at that size a thousand of them take
-about 17 seconds.
+about 17 seconds. A run of final shares with 1.5 million payslips adds about five seconds.
 
 Ranges, ids and references between records are checked at run time, as they come in.

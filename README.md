@@ -3,8 +3,8 @@
 A library that revises a tea cooperative's declared season payout when a buyer defaults or leaf
 records change. It traces each change to its quality pools, draws on their reserves, and returns new
 rates per kilogram with each grower's adjustment, which it carries into their next payments. It
-can pay every grower's final share in one run. When a season closes, it hands what's still owed, and
-each pool's reserve or deficit, to the next.
+can pay every grower's final share in one run. When a season closes, it hands each grower's balance,
+and each pool's reserve or deficit, to the next.
 
 ## The command
 
@@ -116,7 +116,13 @@ A payment has a `grower`, an `advance`? and a `final_share`?.
 
 ## What's proved and what's tested
 
-Proved, for every call that returns:
+A *payout* is what the book says that a grower's leaf has earned. A *balance* is what revisions and
+handovers have left them owed or owing, and doesn't include the final share that was declared.
+**It isn't proved that the cash a grower gets matches their payout.** The book assumes that advances
+were paid, doesn't check the payments that you type in, and lets you close with final shares unpaid.
+The run of final shares can also pay too much, as described below.
+
+These rules are proved for every call that returns:
 
 - **The money.** In each pool, payouts + costs + reserve movement = income + deficit. The pools'
   incomes add up to what buyers paid, and their costs to what was spent, plus any costs that
@@ -132,8 +138,8 @@ Proved, for every call that returns:
   its rate doesn't fall while it has any leaf. No grower then loses more in that pool than the
   weight taken from them had earned, whoever it went to. A pool that gains leaf may cut its rate.
 - **The declared rate** is the one that you gave, or else the highest that leaves `retain_percent`
-  for the reserve before the odd shillings, and never less than the advance. A later gain raises it
-  as far as step 3 allows.
+  for the reserve before the odd shillings, and never less than the advance. If you gave none and
+  the pool has no leaf, it's the advance. A later gain raises the rate as far as step 3 allows.
 - **Putting things back.** A pool that has leaf, and whose income, costs and total weight are as
   they were declared, pays its declared rate, whatever came between.
 - **Whose leaf it is** has no say when a rate is worked out. Pools on the same terms, with the same
@@ -142,41 +148,44 @@ Proved, for every call that returns:
 - **The odd shillings** come to less than one for each grower with leaf in the pool, after any
   number of revisions.
 - **The reserve** is never overdrawn, and a deficit appears only when it's empty. While the rate is
-  above the advance, a deficit is no more than the odd shillings. A book's declaration and policy
-  never change. Measured from those, after any number of revisions, and leaving out the odd
-  shillings: a pool is past its draw limit only for the guarantee, its rate is cut no further than
-  that limit demands, and the reserve never pays for a rate above the declared one, except with the
-  share that it held for a pool that had no leaf.
+  above the advance, a deficit is no more than the odd shillings.
+- **The draw limit** of step 3 is fixed at the declaration, however many revisions follow. A pool
+  passes it only for the guarantee or the odd shillings, and its rate is cut no further than the
+  limit demands. Apart from the odd shillings, the reserve never pays for a rate above the declared
+  one, except with the share that it held for a pool that had no leaf.
 - **A pool whose income, costs and total weight are unchanged** keeps its rate. If each grower's
-  weight is unchanged too, it keeps its reserve.
+  weight is unchanged too, it keeps its reserve, apart from what a handover adds or takes back.
 - **A single change** alters only the records that it names or covers. A default changes only what's
   unpaid on its own lots, and never takes money from one to give it to another.
 - **Balances** start at what was brought forward, or else 0. A revision moves a grower's balance by
-  exactly the change in their payout, and a typed payment run by exactly what's on their payslips. A
-  payslip adds all of a credit, holds back just as much of a debt as `recover_percent` allows, and
-  never pays less than its advance.
+  exactly the change in their payout, and a typed payment run by exactly what's on their payslips.
+- **A payslip** adds all of a credit, holds back just as much of a debt as `recover_percent` allows,
+  and never pays less than the advance that's on it. But a grower has only one balance, and in
+  it a debt cancels a credit in full, even the advance on a delivery that was added late.
 - **The run of final shares** is refused just for a used id, a closed book, an earlier run or an
   earlier payment with a final share. It changes no pool's figures. Everyone with leaf or a balance
   gets one payslip, in order of name, with no advance and their share as the book stands. What
-  they're paid and then carry comes to their declared share plus their balance before the run, so no
-  adjustment counts twice.
-- **A close** moves each balance, whole, from the book to the handover. After any number of closes,
-  a pool's amounts add up to its reserve less its deficit at the last one. A closed book stays
+  they're paid, plus the balance that they then carry, equals their declared share plus their
+  balance before the run. **They can still be paid twice:** if a rise in their share already went
+  out with an advance, the run holds back only what `recover_percent` allows. It pays the rest
+  again, and carries that as a debt. See [REVIEWS.md](REVIEWS.md).
+- **A close** moves each balance, whole, from the book to the handover. A pool's amounts in all of a
+  book's handovers add up to its reserve less its deficit at the last close. A closed book stays
   closed, and refuses payments.
-- **A handover that's brought in** has a pool for every amount other than 0. At the opening, that
-  amount becomes the pool's reserve or a cost. Later, the pool's payouts and reserve, less its
-  deficit, move by exactly that amount, and a grower's balance by exactly what was handed over plus
-  the change in their payout.
+- **A handover that's brought in** is refused if it has an amount other than 0 for an unknown pool.
+  At the opening, a pool's amount becomes its reserve or a cost. Later, the pool's payouts and
+  reserve, less its deficit, move by exactly that amount, and a grower's balance by exactly what was
+  handed over plus the change in their payout.
 - **What a later handover adds to a reserve,** or takes back, leaves the rate as it was, and has no
   say when a later rate is worked out.
 - **A refused event** leaves the book as it was, and a repeated id is refused.
 
 Only tested:
 
-- that sound input is accepted, and that a revision makes all of its changes, in order;
+- that sound input is accepted, and that a revision makes exactly its changes, in order;
 - that a default records its whole total, and each lot's part of that;
-- which pools each sale and cost counts toward, and so that a change leaves alone the pools that
-  aren't in its trace;
+- which pools each sale and cost counts toward, and how much of it each one gets;
+- that a change leaves alone the pools that aren't in its trace;
 - that a handover is refused past the limits, or beside a pool's own `reserve`, and that its growers
   are in order;
 - reading and printing.

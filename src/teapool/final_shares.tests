@@ -157,6 +157,58 @@ test "a rise that went out with an advance is held back, as far as the policy al
   expect book.run_shares()[0] == "achieng: 33600 + -8400 = 25200, -7800"
 }
 
+fn gulf_paid(paid: Shillings) -> Change {
+  :buyer_default(BuyerDefault { buyer: "Gulf Blenders", paid })
+}
+
+// All of S4 is declared unpaid, and is then paid, which raises chebet's share from 0 to 19,208.
+fn after_a_recovery(take given: Season) -> Book {
+  given.sales[3].unpaid = 80_000
+
+  var book = Book.declare(given)
+  _ = book.revise("R1", [gulf_paid(80_000)])
+  book
+}
+
+// Returns the adjustment that goes out with the advance.
+fn Book.pay_advance(edit self, grower: Text, advance: Shillings) -> Int {
+  @pay("P{@event_ids.size}", [Payment { grower, advance }])[0].adjustment
+}
+
+test "a rise that went out with an advance isn't paid again" {
+  var book = after_a_recovery(sample_season())
+  expect book.pay_advance("chebet", 2000) == 19_208
+  expect book.run_shares()
+    == [example_payslips[0], example_payslips[1], "chebet: 19208 + -19208 = 0, 0"]
+}
+
+test "a grower who has had more than her share is paid nothing, and carries the rest" {
+  var book = after_a_recovery(sample_season())
+  _ = book.pay_advance("chebet", 2000)
+  _ = book.revise("R2", [gulf_paid(60_000)])
+  expect book.run_shares()[2] == "chebet: 8404 + -8404 = 0, -10804"
+}
+
+test "a corrected delivery that was paid with an advance comes off in full, whatever the policy" {
+  var given = sample_season()
+  given.policy.recover_percent = each(25, 0, 100)
+
+  var book = Book.declare(given)
+  _ = book.revise("R1", [:correct_delivery(DeliveryCorrection { delivery: "D1", grower: "dan" })])
+  expect book.pay_advance("dan", 100) == 32_400
+
+  payslips = book.run_shares()
+  expect payslips[0] == "achieng: 0 + 0 = 0, -15000"
+  expect payslips[3] == "dan: 17400 + -17400 = 0, 0"
+}
+
+test "an old debt is recovered just as far, with or without an advance before the run" {
+  var book = after_a_recovery(opening_with([("chebet", -12_000)])), without = copy book
+  expect book.pay_advance("chebet", 2000) == 7208
+  expect book.run_shares()[2] == "chebet: 19208 + -12010 = 7198, -7198"
+  expect without.run_shares()[2] == "chebet: 19208 + -4802 = 14406, -7198"
+}
+
 test "weight that changes hands takes its share along, and its advance is the adjustment" {
   var book = Book.declare(sample_season())
   late = Delivery { ..sample_season().deliveries[0], id: "D5", grower: "dalia", kg: 100 }

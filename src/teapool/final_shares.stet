@@ -49,6 +49,14 @@ pub fn Book.pay_final_shares(edit self, id: Str) -> List<Payslip> fails Refusal 
     }
   }
 
+  // Earlier payments change nothing that a grower gets in all, unless they've had more already.
+  claim if succeeds {
+    every slip in result {
+      (old self).paid_early(slip.grower) + slip.paid
+        == max((old self).due_by_run(slip.grower), (old self).paid_early(slip.grower))
+    }
+  }
+
   // The book keeps just what the payslips show as carried.
   claim if succeeds {
     every slip in result { @accounts.balance_of(slip.grower) == slip.carried }
@@ -73,6 +81,23 @@ pub fn Book.pay_final_shares(edit self, id: Str) -> List<Payslip> fails Refusal 
   @event_ids.add(id)
   @has_paid_shares = true
   @accounts.pay_all(payments, @policy.recover_percent)
+}
+
+// All that revisions and handovers have put in a grower's balance. No payment changes this.
+spec fn Book.posted_to(self, grower: Str) -> Int {
+  @brought.for_grower(grower) + season_payout(@current, grower) - season_payout(@declared, grower)
+}
+
+// What payments have taken out of a grower's balance, in a book that's still open.
+spec fn Book.paid_early(self, grower: Str) -> Int {
+  @posted_to(grower) - @accounts.balance_of(grower)
+}
+
+// What the run would pay a grower if this book had made no payment.
+spec fn Book.due_by_run(self, grower: Str) -> Int {
+  share = season_share(@current, grower)
+  most_held = share * @policy.recover_percent.units / 10_000
+  max(season_share(@declared, grower) + @posted_to(grower), share - most_held)
 }
 
 // A grower who lost all their leaf has a balance once their declared share is taken out of it.

@@ -339,6 +339,30 @@ test "whenever the final shares are paid, a grower gets just their payout in all
   }
 }
 
+fn Trial.paid_besides_advances(self, grower: Str) -> Int {
+  @plain.payslips.filter(slip => slip.grower == grower).sum(slip => slip.paid - slip.advance)
+}
+
+test "advances before the run change nothing else that a grower gets, unless they've had more" (
+  world: World,
+  opening: Carry?,
+  months: Few<Month>,
+) {
+  var trial = Trial(world, opening.map(carry => carry.handover("opening"))), without = copy trial
+  for month in months {
+    trial.run(month.events())
+    without.run(Month { ..month, advances: [] }.events())
+  }
+
+  before_run = copy trial
+  trial.run([:pay_final_shares])
+  without.run([:pay_final_shares])
+  for grower in Grower.all.map(each => each.name) {
+    expect trial.paid_besides_advances(grower)
+      == max(without.paid_besides_advances(grower), before_run.paid_besides_advances(grower))
+  }
+}
+
 // What a season's own sales leave in a pool, after its own costs and its payouts.
 fn Trial.surplus(self, at: Int) -> Int {
   own = Model(Season { ..@plain.now, brought_forward: none }).outcomes()[at].tally

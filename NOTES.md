@@ -1,14 +1,7 @@
 # Notes
 
 ## Open questions for the owner
-- **After a revision, should the run of final shares count its adjustment only once?** Assumed so,
-  since rules 3 and 6 demand it. A share "as the book then stands" already holds a change that's
-  also in the grower's balance, so the run first takes that part out of the balance. If Coast
-  Traders pays 10,000 in the example, achieng's share falls from 17,400 to 7,800. She's paid 7,800
-  and carries nothing. Holding back her balance of -9,600 too would charge her twice.
-- **Should a rise that was paid before that run come off the share in full?** Assumed not, since the
-  run holds back only what `recover_percent` allows. If the rise went out with an advance, the share
-  has it again, so it counts as a debt. What can't be held back is overpaid for now, and carried.
+None.
 
 ## Rules that must always hold
 1. In every pool, grower payouts, costs and the reserve's movement equal its income to the shilling,
@@ -38,6 +31,8 @@
 14. A closed book makes no payments.
 15. A book makes its run of final shares once at most, and leaves out nobody who has leaf.
 16. That run changes no pool's figures.
+17. Advances paid before that run never change what I get besides them, up to and including the run,
+    unless I've already had more than that. The run then pays me nothing.
 
 ## Other rules that a user would notice
 - Advances are taken to have been paid in full, at the pool's one rate, on the recorded weight. So

@@ -104,7 +104,9 @@ A payment has a `grower`, an `advance`? and a `final_share`?.
    `recover_percent` of each later final share, and nothing from an advance.
 7. **Final shares.** The run pays each grower their payout less their advance, as the book then
    stands, over all pools. That already holds what revisions did to their share, so the run takes
-   that change out of their balance. The rest is added or held back as in step 6.
+   that change out of their balance. It pays what step 6 would if the book had made no earlier
+   payment, less the adjustments that those payments added, and never less than 0. Those come off in
+   full, whatever `recover_percent` is. The payslip shows the whole share, and any debt is carried.
 8. **Closing.** A handover has each pool's closing reserve less its deficit, and each balance that
    isn't 0. The balances leave the book, and the pools' figures stay.
 9. **Opening.** Growers start with the balances in `brought_forward`. A pool's positive amount is
@@ -120,7 +122,6 @@ A *payout* is what the book says that a grower's leaf has earned. A *balance* is
 handovers have left them owed or owing, and doesn't include the final share that was declared.
 **It isn't proved that the cash a grower gets matches their payout.** The book assumes that advances
 were paid, doesn't check the payments that you type in, and lets you close with final shares unpaid.
-The run of final shares can also pay too much, as described below.
 
 These rules are proved for every call that returns:
 
@@ -159,16 +160,15 @@ These rules are proved for every call that returns:
   unpaid on its own lots, and never takes money from one to give it to another.
 - **Balances** start at what was brought forward, or else 0. A revision moves a grower's balance by
   exactly the change in their payout, and a typed payment run by exactly what's on their payslips.
-- **A payslip** adds all of a credit, holds back just as much of a debt as `recover_percent` allows,
-  and never pays less than the advance that's on it. But a grower has only one balance, and in
-  it a debt cancels a credit in full, even the advance on a delivery that was added late.
+- **A typed payment** adds all of a credit, holds back just as much of a debt as `recover_percent`
+  allows, and never pays less than the advance that's on it. But a grower has only one balance, and
+  in it a debt cancels a credit in full, even the advance on a delivery that was added late.
 - **The run of final shares** is refused just for a used id, a closed book, an earlier run or an
   earlier payment with a final share. It changes no pool's figures. Everyone with leaf or a balance
   gets one payslip, in order of name, with no advance and their share as the book stands. What
   they're paid, plus the balance that they then carry, equals their declared share plus their
-  balance before the run. **They can still be paid twice:** if a rise in their share already went
-  out with an advance, the run holds back only what `recover_percent` allows. It pays the rest
-  again, and carries that as a debt. See [REVIEWS.md](REVIEWS.md).
+  balance before the run. What it pays them, plus what earlier payments added, is just what it
+  would have paid with no earlier payment. If they've had more than that already, it pays them 0.
 - **A close** moves each balance, whole, from the book to the handover. A pool's amounts in all of a
   book's handovers add up to its reserve less its deficit at the last close. A closed book stays
   closed, and refuses payments.

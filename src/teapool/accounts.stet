@@ -15,26 +15,31 @@ pub data Payslip {
   carried: Int,  // left for later payments
 }
 
-// Whether a payslip makes this payment, and follows the policy.
-pub spec fn Payslip.settles(self, payment: Payment, recover_percent: Percent) -> Bool {
+// Whether a payslip makes this payment, with its adjustment.
+pub spec fn Payslip.makes(self, payment: Payment) -> Bool {
   (@grower, @advance, @final_share) == (payment.grower, payment.advance, payment.final_share)
-    and @follows(recover_percent)
+    and @paid == @advance + @final_share + @adjustment
 }
 
-// Whether it adds all of any credit, or holds back as much of a debt as it may and no more.
-pub spec fn Payslip.follows(self, recover_percent: Percent) -> Bool {
+// Whether it also adds all of any credit, or holds back as much of a debt as it may and no more.
+pub spec fn Payslip.settles(self, payment: Payment, recover_percent: Percent) -> Bool {
   most_held = @final_share * recover_percent.units / 10_000
-  @paid == @advance + @final_share + @adjustment
+  @makes(payment)
     and -@adjustment <= most_held
     and (@carried == 0 or (@carried < 0 and -@adjustment == most_held))
 }
 
-// A balance is positive if the cooperative owes the grower, and negative if the grower owes it.
-pub type Accounts { pub readonly balances: Map<Text, Int> }
+pub type Accounts {
+  // A balance is positive if the cooperative owes the grower, and negative if the grower owes it.
+  pub readonly balances: Map<Text, Int>,
+  // The sum of the adjustments on each grower's typed payments.
+  pub readonly settled: Map<Text, Int>,
+}
 
-internal fn Accounts.new() -> Accounts { Accounts { balances: Map() } }
+internal fn Accounts.new() -> Accounts { Accounts { balances: Map(), settled: Map() } }
 
 pub fn Accounts.balance_of(self, grower: Str) -> Int { @balances.get(grower) else 0 }
+internal fn Accounts.settled_with(self, grower: Str) -> Int { @settled.get(grower) else 0 }
 
 // Each balance that isn't 0, in order of name.
 pub fn Accounts.carried(self) -> Map<Text, Int> {
@@ -114,18 +119,16 @@ internal fn Accounts.pay_all(
     @balance_of(grower) + settled_for(result, grower) == (old self).balance_of(grower)
   }
 
+  claim every grower: Text {
+    @settled_with(grower) == (old self).settled_with(grower) + settled_for(result, grower)
+  }
+
   claim result.size == payments.size
   claim every at, slip in result {
     slip.paid >= payments[at].advance and slip.settles(payments[at], recover_percent)
   }
 
   claim carry_from(result, old self)
-  claim if payments.all_distinct(payment => payment.grower) {
-    every slip in result {
-      slip.adjustment + slip.carried == (old self).balance_of(slip.grower)
-        and slip.carried == @balance_of(slip.grower)
-    }
-  }
 
   var payslips = List<Payslip>()
   for payment in payments { payslips.push(@pay(payment, recover_percent)) }
@@ -139,10 +142,56 @@ fn Accounts.pay(edit self, payment: Payment, recover_percent: Percent) -> Paysli
   claim if owed >= 0 { result.adjustment == owed } else { owed <= result.adjustment <= 0 }
   claim -result.adjustment * 10_000 <= payment.final_share * recover_percent.units
 
+  adjustment = adjustment_for(@balance_of(payment.grower), payment, recover_percent)
+  if adjustment != 0 { @settled.get_or_insert(payment.grower, 0) += adjustment }
+  @settle(payment, adjustment)
+}
+
+// Pays each grower what they'd get if no payment had been made yet, less what earlier payments
+// added. That comes off in full, since the policy only limits how fast a debt is recovered.
+internal fn Accounts.pay_shares(
+  edit self,
+  shares: [Payment],
+  recover_percent: Percent,
+) -> List<Payslip> {
+  proved require shares.all_distinct(share => share.grower)
+  claim result.size == shares.size
+  claim every at, slip in result { slip.makes(shares[at]) }
+  claim every slip in result { slip.pays_rest(old self, recover_percent) }
+  claim every slip in result { slip.carried == @balance_of(slip.grower) }
+  claim every grower: Text {
+    shares.any(share => share.grower == grower)
+      or @balance_of(grower) == (old self).balance_of(grower)
+  }
+
+  var payslips = List<Payslip>()
+  for share in shares {
+    added = @settled_with(share.grower)
+    if_first = adjustment_for(@balance_of(share.grower) + added, share, recover_percent)
+    payslips.push(@settle(share, max(if_first - added, -share.final_share)))
+  }
+
+  payslips
+}
+
+// Whether a payslip pays the rest of what a first payment would have, and carries what's left.
+pub spec fn Payslip.pays_rest(self, before: Accounts, recover_percent: Percent) -> Bool {
+  (balance, added) = (before.balance_of(@grower), before.settled_with(@grower))
+  most_held = @final_share * recover_percent.units / 10_000
+  @adjustment + @carried == balance
+    and @final_share + @adjustment
+      == max(@final_share + max(balance + added, -most_held) - added, 0)
+}
+
+// All of a credit, or as much of a debt as may be held back from this payment.
+fn adjustment_for(balance: Int, payment: Payment, recover_percent: Percent) -> Int {
+  max(balance, -percent_of(payment.final_share, recover_percent))
+}
+
+// Moves the adjustment from the grower's balance to their payslip.
+fn Accounts.settle(edit self, payment: Payment, adjustment: Int) -> Payslip {
   Payment { grower, advance, final_share } = payment
-  balance = @balance_of(grower)
-  adjustment = max(balance, -percent_of(final_share, recover_percent))
-  carried = balance - adjustment
+  carried = @balance_of(grower) - adjustment
   @balances[grower] = carried
   Payslip {
     grower,

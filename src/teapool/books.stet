@@ -59,6 +59,13 @@ pub type Book {
   claim every at, now in @current {
     now.stands_as(@declared[at]) or pays_full_rise(now, @declared[at], @policy)
   }
+  // Until final shares are paid, the book knows just what payments have added for each grower.
+  claim if not @is_closed and not @has_paid_shares {
+    every grower: Text {
+      @accounts.balance_of(grower) + @accounts.settled_with(grower)
+        == posted_to(grower, @brought, @declared, @current)
+    }
+  }
   // No id is forgotten, so an event can't be made twice, whatever comes between.
   claim every method {
     every id: Text {

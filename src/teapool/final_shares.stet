@@ -36,7 +36,7 @@ pub fn Book.pay_final_shares(edit self, id: Str) -> List<Payslip> fails Refusal 
     every slip in result {
       slip.advance == 0
         and slip.final_share == season_share(@current, slip.grower)
-        and slip.follows(@policy.recover_percent)
+        and slip.paid == slip.final_share + slip.adjustment
     }
   }
 
@@ -80,24 +80,25 @@ pub fn Book.pay_final_shares(edit self, id: Str) -> List<Payslip> fails Refusal 
   payments = growers.map(grower => Payment { grower, final_share: shares.get(grower) else 0 })
   @event_ids.add(id)
   @has_paid_shares = true
-  @accounts.pay_all(payments, @policy.recover_percent)
+  @accounts.pay_shares(payments, @policy.recover_percent)
 }
 
 // All that revisions and handovers have put in a grower's balance. No payment changes this.
-spec fn Book.posted_to(self, grower: Str) -> Int {
-  @brought.for_grower(grower) + season_payout(@current, grower) - season_payout(@declared, grower)
+spec fn posted_to(grower: Str, brought: Brought, declared: [Settlement], now: [Settlement]) -> Int {
+  brought.for_grower(grower) + season_payout(now, grower) - season_payout(declared, grower)
 }
 
 // What payments have taken out of a grower's balance, in a book that's still open.
 spec fn Book.paid_early(self, grower: Str) -> Int {
-  @posted_to(grower) - @accounts.balance_of(grower)
+  posted_to(grower, @brought, @declared, @current) - @accounts.balance_of(grower)
 }
 
 // What the run would pay a grower if this book had made no payment.
 spec fn Book.due_by_run(self, grower: Str) -> Int {
   share = season_share(@current, grower)
   most_held = share * @policy.recover_percent.units / 10_000
-  max(season_share(@declared, grower) + @posted_to(grower), share - most_held)
+  posted = posted_to(grower, @brought, @declared, @current)
+  max(season_share(@declared, grower) + posted, share - most_held)
 }
 
 // A grower who lost all their leaf has a balance once their declared share is taken out of it.

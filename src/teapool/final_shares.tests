@@ -151,10 +151,10 @@ test "a rise in the rate is paid once" {
   expect book.run_shares()[0] == "achieng: 33600 + 0 = 33600, 0"
 }
 
-test "a rise that went out with an advance is held back, as far as the policy allows" {
+test "a rise that went out with an advance comes off the share in full" {
   var book = after_a_rise()
   expect book.pay("P1", [Payment { grower: "achieng", advance: 2500 }])[0].adjustment == 16_200
-  expect book.run_shares()[0] == "achieng: 33600 + -8400 = 25200, -7800"
+  expect book.run_shares()[0] == "achieng: 33600 + -16200 = 17400, 0"
 }
 
 fn gulf_paid(paid: Shillings) -> Change {

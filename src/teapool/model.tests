@@ -277,14 +277,19 @@ pub fn Model.pay_final_shares(edit self, growers: [Str]) -> List<Payslip> {
   for grower in growers { shares[grower] = @share_of(grower) }
   @run_shares = shares
 
-  var payslips = List<Payslip>()
+  var unpaid = Model { ..self, payslips: [] }, payslips = List<Payslip>()
   for grower, final_share in shares {
     has_leaf = @now.deliveries.any(each => each.grower == grower and each.kg > 0)
-    if has_leaf or before.balance_of(grower) != 0 or @balance_of(grower) != 0 {
-      payslips.push(@pay(Payment { grower, final_share }))
-    }
+    if not has_leaf and before.balance_of(grower) == 0 and @balance_of(grower) == 0 { continue }
+
+    added = @payslips.filter(slip => slip.grower == grower).sum(slip => slip.adjustment)
+    paid = max(unpaid.pay(Payment { grower, final_share }).paid - added, 0)
+    adjustment = paid - final_share
+    carried = @balance_of(grower) - adjustment
+    payslips.push(Payslip { grower, advance: 0, final_share, adjustment, paid, carried })
   }
 
+  @payslips.extend(payslips)
   payslips
 }
 

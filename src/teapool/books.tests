@@ -239,8 +239,10 @@ test "what a chosen rate left in the reserve is under the draw limit, even for m
 }
 
 // Declares the sample with all of the standard pool's leaf under a fine batch, and corrects that.
-fn refiled(declared_rate: Rate?) -> Book {
+// `unpaid` is what Gulf Blenders owe at the declaration.
+fn refiled(declared_rate: Rate?, unpaid: Shillings = 0) -> Book {
   var misfiled = sample_season()
+  misfiled.sales[3].unpaid = unpaid
   misfiled.pools[1].declared_rate = declared_rate
   for edit delivery in misfiled.deliveries { delivery.batch = "B1" }
 
@@ -258,6 +260,26 @@ test "a pool that was declared with no leaf pays its final share once the leaf i
 
   // Of what the policy retains, it still draws only half.
   expect refiled(40).summary() == "54.00 with 10000 in reserve, 38.00 with 5000 in reserve"
+}
+
+fn Book.standard_after(edit self, gulf_paid: Shillings) -> Text {
+  _ = @revise("R{@event_ids.size + 1}", [default_by("Gulf Blenders", gulf_paid)])
+  "{@current[1].rate} with {@current[1].closing_reserve()} in reserve"
+}
+
+test "a recovery raises a rate that was declared on no leaf, as far as the retention allows" {
+  var book = refiled(27, unpaid: 20_000)
+  recovery = book.revise("R2", [default_by("Gulf Blenders", 80_000)])
+  expect book.summary() == "54.00 with 10000 in reserve, 36.00 with 9000 in reserve"
+  expect recovery.by_grower() == Map.of_pairs([("baraka", 7195), ("chebet", 10_804)])
+  expect book.standard_after(60_000) == "27.00 with 6999 in reserve"
+}
+
+test "a cautious rate that was declared on no leaf rises by just the gain" {
+  var book = refiled(24, unpaid: 20_000)
+  expect book.summary() == "54.00 with 10000 in reserve, 24.00 with 13000 in reserve"
+  expect book.standard_after(62_000) == "25.00 with 12999 in reserve"
+  expect book.standard_after(80_000) == "34.00 with 13000 in reserve"
 }
 
 test "a refused revision changes nothing, and an accepted one can't be repeated" {

@@ -11,7 +11,7 @@ import ./season { Delivery, Handover, Policy, Pool, Season }
 import ./tracing { costs_by_pool, income_by_pool, is_leaf_of, totals_by_pool }
 import ./weighing
 
-part final_shares, guarantee, handovers
+part final_shares, guarantee, handovers, late_leaf
 
 pub type Book {
   pub readonly policy: Policy,

@@ -586,7 +586,7 @@ test "whatever came before, a default never takes money from one lot and gives i
   }
 }
 
-// These two compare a pair of books, so they don't rest on the model's reading of the reserve
+// These three compare a pair of books, so they don't rest on the model's reading of the reserve
 // policy.
 test "where the policy sets the rate, leaf that's recorded late earns as if it had been on time" (
   world: World,
@@ -617,6 +617,29 @@ test "a rate that was declared on no leaf is paid as far as the policy's own wou
   var late = Book.declare(leafless)
   _ = late.revise("found", given.deliveries.map(delivery => Change.add_delivery(delivery)))
   expect min(declared_rate, by_policy.rate) <= late.current[0].rate <= declared_rate
+}
+
+// The fine pool's rate after some leaf is found and it makes a gain, or its declared one if that's
+// more.
+fn rate_with_gain(given: Season, found: [Delivery], gain: Shillings) -> Rate {
+  var book = Book.declare(given)
+  lot = Lot { buyer: :coast, first: :early, second: :late, price: 0 }.sale("gain")
+  _ = book.revise("found", found.map(delivery => Change.add_delivery(delivery)))
+  _ = book.revise("gain", [:add_sale(Sale { ..lot, price: gain + 1, unpaid: 1 })])
+  max(book.current[0].rate, book.declared[0].rate)
+}
+
+test "to within a shilling, a gain raises a chosen rate as far on late leaf as on any other" (
+  world: World,
+  share: Cents,
+  gain: Money,
+) {
+  var given = World { ..world, fine_share: none }.season()
+  by_policy = Book.declare(given).current[0].rate
+  given.pools[0].declared_rate = min(by_policy, PerKg.units(world.fine.advance + share))
+
+  late = rate_with_gain(Season { ..given, deliveries: [] }, given.deliveries, gain + 1)
+  expect rate_with_gain(given, [], gain) <= late <= rate_with_gain(given, [], gain + 1)
 }
 
 test "undoing a default and a correction restores every payout" (

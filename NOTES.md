@@ -33,6 +33,7 @@ None.
 16. That run changes no pool's figures.
 17. Advances paid before that run never change what I get besides them, up to and including the run,
     unless I've already had more than that. The run then pays me nothing.
+18. A gain reaches the growers even if their leaf was recorded late.
 
 ## Other rules that a user would notice
 - Advances are taken to have been paid in full, at the pool's one rate, on the recorded weight. So

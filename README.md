@@ -94,6 +94,9 @@ A payment has a `grower`, an `advance`? and a `final_share`?.
    the rate, then the reserve, and then raises the rate. It's above a `declared_rate` only while the
    pool has more income after costs, or less leaf, than it was declared with. If a pool was declared
    with no leaf, its growers' share only waits in the reserve, and paying it out later isn't a draw.
+   If that pool had a `declared_rate`, its gain is how much its income after costs has grown since.
+   Its rate rises above the `declared_rate` by that gain divided by its present weight, rounded down
+   to the cent, but no further than leaves `retain_percent` of its income after costs.
 4. **The guarantee.** The rate stops at the advance. If that takes more than the whole reserve, the
    rest is shown as a deficit.
 5. **Odd shillings.** Steps 2 to 4 set the rate as if one grower had all of the pool's leaf, and
@@ -140,7 +143,8 @@ These rules are proved for every call that returns:
   weight taken from them had earned, whoever it went to. A pool that gains leaf may cut its rate.
 - **The declared rate** is the one that you gave, or else the highest that leaves `retain_percent`
   for the reserve before the odd shillings, and never less than the advance. If you gave none and
-  the pool has no leaf, it's the advance. A later gain raises the rate as far as step 3 allows.
+  the pool has no leaf, it's the advance. A later gain raises the rate as far as step 3 allows. A
+  `declared_rate` that was given with no leaf rises by exactly what that step says.
 - **Putting things back.** A pool that has leaf, and whose income, costs and total weight are as
   they were declared, pays its declared rate, whatever came between.
 - **Whose leaf it is** has no say when a rate is worked out. Pools on the same terms, with the same

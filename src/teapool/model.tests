@@ -221,10 +221,12 @@ pub fn Model.outcome(self, pool: Pool) -> Outcome {
   allowance = spare * @first.policy.draw_percent.units / 10_000
 
   var rate = now.rate_leaving(max(put_by, @retained(now)))
-  if pool.declared_rate is not none { rate = min(rate, now.rate_leaving(left_over)) }
-  if pool.declared_rate is not none
-      and now.left_at(0) <= first.left_at(0)
-      and now.leaf() >= first.leaf() {
+  gain = now.left_at(0) - first.left_at(0)
+  if pool.declared_rate is not none and first.leaf() == 0 and now.leaf() > 0 and gain > 0 {
+    rate = min(declared + gain * 10_000 / now.leaf(), now.rate_leaving(@retained(now)))
+  }
+
+  if pool.declared_rate is not none and gain <= 0 and now.leaf() >= first.leaf() {
     rate = min(rate, declared)
   }
 

@@ -215,12 +215,14 @@ spec fn is_within_limit(movement: Int, declared: Settlement, policy: Policy) -> 
 }
 
 // Whether a rate leaves the reserve both what was declared and what the policy retains. To pass a
-// rate that the cooperative chose, the pool also needs more money or less leaf than it had then.
+// rate that the cooperative chose, the pool also needs more money or less leaf than it had then. If
+// it had no leaf, its gain has to pay for the whole rise.
 spec fn allows_rise(totals: Totals, rate: Int, declared: Settlement, policy: Policy) -> Bool {
   (movement, net) = (totals.left_at(rate), totals.net())
-  is_better_off = net > declared.totals.net() or totals.weight() < declared.totals.weight()
-  respects_choice =
-    movement >= declared_movement(declared) and (rate <= declared.rate.units or is_better_off)
+  (gain, rise) = (net - declared.totals.net(), rate - declared.rate.units)
+  is_better_off = gain > 0 or totals.weight() < declared.totals.weight()
+  is_paid_for = declared.totals.weight() > 0 or totals.weight() * rise <= gain * per_shilling
+  respects_choice = rise <= 0 or (is_better_off and is_paid_for)
 
   movement >= set_aside(declared, policy)
     and (declared.pool.declared_rate is none or respects_choice)
@@ -273,20 +275,21 @@ pub fn revised_rate(declared: Settlement, policy: Policy, totals: Totals) -> Rat
   claim if totals.weight() > 0 { not allows_rise(totals, result.units + 1, declared, policy) }
 
   (weight, net) = (totals.weight(), totals.net())
-  movement = declared_movement(declared)
-  kept = movement - share_awaiting_leaf(declared.totals, policy)
+  kept = declared_movement(declared) - share_awaiting_leaf(declared.totals, policy)
   prove kept == set_aside(declared, policy)
   spare = max(declared.pool.reserve + kept - declared.pool.minimum_reserve, 0)
   allowance = percent_of(spare, policy.draw_percent)
 
-  // The share that waited pays for a rate that the cooperative chose, but doesn't raise it.
-  kept_in_rise = if declared.pool.declared_rate is none { kept } else { movement }
-  var unaided = best_rate(weight, net - max(kept_in_rise, retention(policy, net)))
-
-  // On very little leaf a few more cents cost nothing, so a chosen rate could rise with no gain.
-  has_gained = net > declared.totals.net() or weight < declared.totals.weight()
-  if declared.pool.declared_rate is not none and not has_gained {
-    unaided = min(unaided, declared.rate)
+  var unaided = best_rate(weight, net - max(kept, retention(policy, net)))
+  if declared.pool.declared_rate is not none and unaided > declared.rate {
+    gain = net - declared.totals.net()
+    if declared.totals.weight() == 0 {
+      // The share that waited pays for a rate that the cooperative chose. Only a gain raises it.
+      unaided = declared.rate + min(unaided - declared.rate, best_rate(weight, gain))
+    } else if gain <= 0 and weight >= declared.totals.weight() {
+      // On very little leaf a few more cents cost nothing, so it could rise with no gain.
+      unaided = declared.rate
+    }
   }
 
   with_reserve = best_rate(weight, net - kept + allowance)

@@ -92,6 +92,12 @@ test "a reserve that's below its minimum gives nothing" {
     == "rate 53.00, reserve 10000, deficit 0"
 }
 
+test "a gain doesn't overflow the highest rate that can be declared on no leaf" {
+  pool = Pool { ..fine, declared_rate: amounts.PerKg.units(Int.max_value()) }
+  declared = declare(pool, usual, Totals { ..earning(10_000), leaf: Map() })
+  expect revise(declared, usual, earning(70_000)).outcome() == "rate 61.00, reserve 3000, deficit 0"
+}
+
 test "a gain leaves what a cautious declaration held back, and repays what a generous one drew" {
   expect revise(declared_at(50), usual, earning(71_000)).outcome()
     == "rate 51.00, reserve 14000, deficit 0"

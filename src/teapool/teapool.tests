@@ -41,7 +41,7 @@ data World {
   leaf: List<Leaf>,
   lots: List<Lot>,
   overhead: Money,
-  fine_share: Cents?,  // a final share that the cooperative chose itself
+  shares: (Cents?, Cents?),  // each pool's final share, if the cooperative chose it
 }
 
 type Step =
@@ -120,7 +120,7 @@ fn World.season(self, opening: Handover? = none) -> Season {
   })
 
   lots = @lots + Buyer.all.map(buyer => Lot { buyer, first: :late, second: :coarse, price: 9001 })
-  by_policy = Season {
+  var given = Season {
     policy: Policy {
       retain_percent: Percentage(@retain),
       draw_percent: Percentage(@draw),
@@ -134,11 +134,12 @@ fn World.season(self, opening: Handover? = none) -> Season {
     brought_forward: opening,
   }
 
-  share = @fine_share else return by_policy
+  for at, chosen in [@shares.0, @shares.1] {
+    share = chosen else continue
+    given.pools[at].declared_rate = given.pools[at].advance_rate + PerKg.units(share)
+    _ = Book.declare(given) catch :unsettled(_, :unfunded) { given.pools[at].declared_rate = none }
+  }
 
-  var given = copy by_policy
-  given.pools[0].declared_rate = PerKg.units(@fine.advance + share)
-  _ = Book.declare(given) catch :unsettled("fine", :unfunded) { return by_policy }
   given
 }
 
@@ -438,7 +439,7 @@ test "weights that keep doubling agree with the model until they're refused" {
     leaf: [],
     lots: [],
     overhead: 0,
-    fine_share: none,
+    shares: (none, none),
   })
 
   while trial.revise([:swell(:hill, Period {}, 10_000)]) is not none { trial.expect_agreement() }
@@ -591,7 +592,7 @@ test "whatever came before, a default never takes money from one lot and gives i
 test "where the policy sets the rate, leaf that's recorded late earns as if it had been on time" (
   world: World,
 ) {
-  given = World { ..world, fine_share: none }.season()
+  given = World { ..world, shares: (none, none) }.season()
   struck_out =
     given.deliveries.map(delivery => Delivery { ..delivery, id: "old {delivery.id}", kg: 0 })
   var late = Book.declare(Season { ..given, deliveries: each(struck_out, []) })
@@ -603,7 +604,7 @@ test "a rate that was declared on no leaf is paid as far as the policy's own wou
   world: World,
   share: Cents,
 ) {
-  given = World { ..world, fine_share: none }.season()
+  given = World { ..world, shares: (none, none) }.season()
   declared_rate = PerKg.units(world.fine.advance + share)
   var leafless = Season { ..given, deliveries: [] }
   leafless.pools[0].declared_rate = declared_rate
@@ -634,7 +635,7 @@ test "to within a shilling, a gain raises a chosen rate as far on late leaf as o
   share: Cents,
   gain: Money,
 ) {
-  var given = World { ..world, fine_share: none }.season()
+  var given = World { ..world, shares: (none, none) }.season()
   by_policy = Book.declare(given).current[0].rate
   given.pools[0].declared_rate = min(by_policy, PerKg.units(world.fine.advance + share))
 
@@ -653,6 +654,16 @@ test "undoing a default and a correction restores every payout" (
   _ = trial.revise([:unpaid(buyer, paid), :lighten(0, kept)]) else panic("both are sound")
   _ = trial.revise([:unpaid(buyer, 100), :move(0, weight, none, none)]) else panic("both are sound")
   trial.expect_agreement()
-  expect trial.book.current == trial.book.declared
+  for at, now in trial.book.current {
+    first = trial.book.declared[at]
+    if first.totals.weight() > 0 or first.pool.declared_rate is none {
+      expect now == first
+    } else {
+      // With nobody to pay, a pool whose money has changed shows the advance as its rate.
+      expect (now.totals, now.payouts, now.reserve_movement, now.deficit)
+        == (first.totals, 0, first.reserve_movement, first.deficit)
+    }
+  }
+
   expect trial.book.accounts.balances.all((_, balance) => balance == 0)
 }

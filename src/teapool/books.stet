@@ -3,6 +3,7 @@ import ./accounts { Accounts, Payment, Payslip, carry_from, settled_for }
 import ./adjustments { Adjustment, payout, removed_earnings, total_for }
 import ./amounts { max_amount }
 import ./brought_in { Brought, names_only, opening_amount }
+import ./paid_tea { PaidTea, is_oversold, paid_from }
 import ./pools { Settlement, Totals, has_due_rate, is_no_heavier, keeps_policy, pays_full_rise }
 import ./rates { earned, per_shilling }
 import ./records { Change, Records, are_no_heavier, keeps_ids, weight_toward }
@@ -19,6 +20,7 @@ pub type Book {
   pub readonly brought: Brought,
   pub readonly declared: List<Settlement>,  // in the order that the pools were given
   pub readonly current: List<Settlement>,   // the same pools, after all revisions so far
+  pub readonly declared_tea: PaidTea,       // each batch's paid tea at the declaration
   pub readonly accounts: Accounts = Accounts.new(),
   pub readonly event_ids: Set<Text> = Set(),
   pub readonly has_paid_shares: Bool = false,  // in the run of final shares, or in any payment
@@ -45,6 +47,9 @@ pub type Book {
     now.pool == @brought.with_opening_reserve(@records.pools.values()[at])
   }
   claim every now in @current { is_leaf_of(now.totals.leaf, now.pool.id, @records) }
+  // No revision has the same tea paid out twice.
+  claim every _, batch in @records.batches { not is_oversold(batch, @records, @declared_tea) }
+  claim every method { identical(@declared_tea, old @declared_tea) }
   // A delivery never leaves the records.
   claim every method { keeps_ids(old @records.deliveries, @records.deliveries) }
   // However many revisions there have been, the draw limit is measured from this book's own
@@ -156,6 +161,12 @@ pub fn Book.declare(given: Season) -> Book fails Refusal {
     result.policy == given.policy and identical(result.current, result.declared)
   }
 
+  claim if succeeds {
+    every batch: Text {
+      (result.declared_tea.get(batch) else 0) == paid_from(given.sales, batch)
+    }
+  }
+
   claim if succeeds and given.brought_forward is none {
     result.accounts.balances.is_empty() and result.event_ids.is_empty()
   }
@@ -192,7 +203,16 @@ pub fn Book.declare(given: Season) -> Book fails Refusal {
   }
 
   check_size(declared)
-  var book = Book { policy: given.policy, records, brought, declared, current: declared }
+  declared_tea = paid_tea.by_batch(records)
+  var book = Book {
+    policy: given.policy,
+    records,
+    brought,
+    declared,
+    current: declared,
+    declared_tea,
+  }
+
   if given.brought_forward is some(opening) {
     book.accounts.bring_in(opening)
     book.event_ids.add(opening.id)

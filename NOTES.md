@@ -34,6 +34,8 @@ None.
 17. Advances paid before that run never change what I get besides them, up to and including the run,
     unless I've already had more than that. The run then pays me nothing.
 18. A gain reaches the growers even if their leaf was recorded late.
+19. No revision leaves a batch's paid tea both more than 1% above its `made_kg`, and above what it
+    was at the declaration.
 
 ## Other rules that a user would notice
 - Advances are taken to have been paid in full, at the pool's one rate, on the recorded weight. So
@@ -50,7 +52,8 @@ None.
   correction.
 - A default gives the total paid for its lots, so a later one with more records a recovery. A loss
   falls on the lots by what each had been paid, and a recovery by what each was owed.
-- A resale is a new sale. Tea sold isn't checked against tea made.
+- A resale is a new sale. A lot with a price of 0 has nothing unpaid, so it counts as paid tea. If
+  several batches pass the limit on that, the refusal names the first in the season's list.
 - A center's correction multiplies the weights as they then stand, includes both of its dates, and
   rounds each delivery to the nearest 10 grams. One that matches no delivery is refused.
 - Removing weight doesn't change a pool's income, so that money goes back into the pool, and usually

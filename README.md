@@ -32,6 +32,11 @@ changed since the one before, so bring in every one. Its id has to be new to bot
 take a `bring_forward`. But the last season's first handover holds that same reserve, so if it comes
 in too, the book counts both.
 
+**Record a default before its resale, or in the same revision.** A batch's *paid tea* is its tea in
+lots with nothing unpaid. A revision is refused if, after all of its changes, a batch's paid tea is
+both more than 1% above its `made_kg`, and above what it was at the declaration. The declared season
+isn't checked, and a lot with anything unpaid isn't counted, so tea can still be sold twice there.
+
 ## The library
 
     stet add PATH/TO/src/teapool coop/teapool
@@ -133,6 +138,8 @@ These rules are proved for every call that returns:
   handovers brought. Changes to leaf leave each pool's income and costs alone.
 - **The leaf.** A book starts with just the records that it was given, and never drops a delivery. A
   grower's weight in a pool is the sum of their recorded deliveries to its batches.
+- **Paid tea.** No revision leaves a batch's paid tea both more than 1% above what it made, and
+  above what it was at the declaration.
 - **The guarantee.** No grower's payout is below their weight times the guaranteed advance, in one
   pool or over all of their deliveries.
 - **Removed weight** is charged at just the shillings that it added to the grower's payout. If a

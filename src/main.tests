@@ -66,6 +66,15 @@ test "bad input is named, and no figures are printed" with scenarios {
   })
 }
 
+test "tea that's sold twice is refused, and its batch is named" with scenarios {
+  with_tool(() => {
+    resale = `{"type":"add_sale","id":"S5","buyer":"Nile Packers","tea":{"B3":400},"price":60000}`
+    write_file("bad", `[{"type":"revision","id":"R1","changes":[` + resale + "]}]")
+    expect run_command("season bad")
+      == refused(`revision "R1": batch "B3" would have more tea paid for than it made`)
+  })
+}
+
 test "a reader that goes away ends the tool with 141" with scenarios {
   with_tool(() => {
     process = start_command("season")

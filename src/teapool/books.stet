@@ -308,6 +308,7 @@ pub fn Book.revise(edit self, id: Str, changes: [Change]) -> Revision fails Refu
   revised = @reopen_all(totals_with(@brought, corrected))
   current = revised.map(pool => pool.after)
   check_size(current)
+  paid_tea.check(corrected, @declared_tea)
 
   spec is_removal = changes.all(change => change.only_removes_weight(@records.deliveries))
   prove if changes.all(change => change.is_about_leaf()) {

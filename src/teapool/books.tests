@@ -181,6 +181,7 @@ test "on very little leaf, a chosen rate rises only with more money or less leaf
   given.policy.draw_percent = 50
   given.pools[0].declared_rate = 30
   given.sales[0].price = 100
+  given.batches[0].made_kg = 200
   given.deliveries = [delivery_by("achieng", 0.25), delivery_by("baraka", 0.3)]
 
   var book = Book.declare(given)

@@ -1,7 +1,7 @@
 import ./amounts { Kg, Shillings }
 import ./records { BuyerDefault, DeliveryCorrection }
 import ./samples { sample_season, sample_with }
-import ./season { Sale }
+import ./season { MadeKg, Sale }
 
 // Each payslip's final share, adjustment, amount paid and amount carried.
 fn Book.run_shares(edit self) -> List<Text> {
@@ -142,7 +142,8 @@ test "a cut in the rate is charged once, and a recovery after the run returns it
 // One more sale raises the fine pool's rate from 54.00 to 81.00, and achieng's share by 16,200.
 fn after_a_rise() -> Book {
   var book = Book.declare(sample_season())
-  _ = book.revise("R1", [:add_sale(Sale { ..sample_season().sales[0], id: "S5" })])
+  tea = Map.of_pairs<Text, MadeKg>([("B1", 1)])
+  _ = book.revise("R1", [:add_sale(Sale { ..sample_season().sales[0], id: "S5", tea })])
   book
 }
 

@@ -39,6 +39,11 @@ pub fn Model.revise(edit self, changes: [Change]) -> Bool {
     if not make(edit corrected, change) { return false }
   }
 
+  for batch in corrected.batches {
+    paid = paid_tea(corrected, batch.id)
+    if paid * 100 > batch.made_kg.units * 101 and paid > paid_tea(@first, batch.id) { return false }
+  }
+
   var reopened = copy @reopened
   for pool in corrected.pools {
     if Tally(corrected, pool.id).sums() != Tally(@now, pool.id).sums() {
@@ -53,6 +58,10 @@ pub fn Model.revise(edit self, changes: [Change]) -> Bool {
 
   (@now, @reopened) = (corrected, reopened)
   true
+}
+
+fn paid_tea(given: Season, batch: Str) -> Int {
+  given.sales.filter(sale => sale.unpaid == 0).sum(sale => sale.tea.get(batch)?.units else 0)
 }
 
 // New records are taken to have new ids, and to name batches and pools that exist.

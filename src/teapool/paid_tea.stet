@@ -1,6 +1,7 @@
 // Keeps the same tea from being paid out twice. A batch's paid tea is its tea in lots that have
 // nothing unpaid.
 import ./records { Records }
+import ./refusals { Refusal }
 import ./season { Batch, Sale }
 
 // By batch, in a weight's units. A total can be more than a Kg holds.
@@ -30,4 +31,16 @@ pub fn by_batch(records: Records) -> PaidTea {
   }
 
   paid
+}
+
+// Refuses the first batch that's oversold. The 1% allows for scales.
+pub fn check(now: Records, declared: PaidTea) fails Refusal {
+  claim succeeds == every _, batch in now.batches { not is_oversold(batch, now, declared) }
+
+  paid_tea = by_batch(now)
+  for id, batch in now.batches {
+    paid = paid_tea.get(id) else 0
+    allowed = batch.made_kg.units + batch.made_kg.units / 100
+    if paid > allowed and paid > (declared.get(id) else 0) { fail :oversold(id) }
+  }
 }

@@ -5,9 +5,9 @@ import ./season { MadeKg, Sale }
 import ./teapool { Book, Change }
 
 // The example season has sold all 500 kg of B3, and 400 of them are Gulf Blenders' lot S4.
-fn resale(kg: MadeKg, price: Shillings) -> Change {
+fn resale(kg: MadeKg, price: Shillings, unpaid: Shillings = 0) -> Change {
   tea = Map.of_pairs<Text, MadeKg>([("B3", kg)])
-  :add_sale(Sale { id: "S5", buyer: "Nile Packers", tea, price })
+  :add_sale(Sale { id: "S5", buyer: "Nile Packers", tea, price, unpaid })
 }
 
 fn gulf_paid(paid: Shillings) -> Change {
@@ -21,7 +21,7 @@ fn standard_rate_after(edit book: Book, changes: [Change]) -> Text {
 
 test "a resale whose default was forgotten is refused, and changes nothing" {
   var book = Book.declare(sample_season())
-  expect standard_rate_after(edit book, [resale(400, 60_000)]) fails _
+  expect standard_rate_after(edit book, [resale(400, 60_000)]) fails :oversold("B3")
   expect book == Book.declare(sample_season())
 }
 
@@ -30,13 +30,13 @@ test "a resale is accepted with its default, and the first buyer can't then pay 
   var changes: List<Change> = [gulf_paid(0), resale(400, 60_000)]
   if each(false, true) { changes.reverse() }
   expect standard_rate_after(edit book, changes) == "28.00"
-  expect standard_rate_after(edit book, [gulf_paid(80_000)]) fails _
+  expect standard_rate_after(edit book, [gulf_paid(80_000)]) fails :oversold("B3")
   expect standard_rate_after(edit book, [gulf_paid(20_000)]) == "36.00"
 }
 
 test "paid tea may be up to 1% above what was made" {
   var book = Book.declare(sample_season())
-  expect standard_rate_after(edit book, [resale(5.01, 1000)]) fails _
+  expect standard_rate_after(edit book, [resale(5.01, 1000)]) fails :oversold("B3")
   expect standard_rate_after(edit book, [resale(5, 1000)]) == "36.45"
 }
 
@@ -48,5 +48,23 @@ test "a batch that was declared with too much paid tea may go back to that, and 
   expect book.current[1].rate == 38.02
   expect standard_rate_after(edit book, [gulf_paid(0)]) == "20.00"
   expect standard_rate_after(edit book, [gulf_paid(80_000)]) == "38.02"
-  expect standard_rate_after(edit book, [resale(0.01, 1)]) fails _
+  expect standard_rate_after(edit book, [resale(0.01, 1)]) fails :oversold("B3")
+}
+
+test "a lot with anything unpaid isn't counted, but one that was given away is" {
+  var book = Book.declare(sample_season())
+  expect standard_rate_after(edit book, [resale(400, 0)]) fails :oversold("B3")
+  expect standard_rate_after(edit book, [resale(400, 60_001, unpaid: 1)]) == "63.00"
+}
+
+test "a batch's paid tea may be more than any one weight could" {
+  var given = sample_season()
+  tea = Map.of_pairs<Text, MadeKg>([("B3", 100_000_000_000_000)])
+  for n in 0..1000 {
+    given.sales.push(Sale { id: "gift {n}", buyer: "Mission", tea, price: 0 })
+  }
+
+  var book = Book.declare(given)
+  expect standard_rate_after(edit book, []) == "36.00"
+  expect standard_rate_after(edit book, [resale(0.01, 1)]) fails :oversold("B3")
 }

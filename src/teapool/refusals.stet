@@ -10,6 +10,7 @@ pub type Refusal =
   | no_tea_to_bear(cost: Text)
   | not_bought(buyer: Text, sale: Text)
   | overpaid(buyer: Text)
+  | oversold(batch: Text)
   | nothing_weighed(center: Text)
   | unsettled(pool: Text, problem: PoolProblem)
   | closed
@@ -25,6 +26,7 @@ Refusal is Shown {
       :no_tea_to_bear(cost) => "cost \"{cost}\" names no pool, and there's no batch to share it by"
       :not_bought(buyer, sale) => "buyer \"{buyer}\" has no sale \"{sale}\""
       :overpaid(buyer) => "buyer \"{buyer}\" can't have paid more than the lots' price"
+      :oversold(batch) => "batch \"{batch}\" would have more tea paid for than it made"
       :nothing_weighed(center) => "center \"{center}\" has no deliveries in that period"
       :unsettled(pool, problem) => "pool \"{pool}\": {problem.message}"
       :closed => "the season is closed"

@@ -26,10 +26,11 @@ type Hundredths = Int where 0 <= it <= 50_000
 type WholePercent = Int where 0 <= it <= 100
 type Cents = Int where 0 <= it <= 3000
 type TenThousandths = Int where 0 <= it <= 10_000
+type LotSize = Int where 1 <= it <= 300  // in hundredths, of its first batch
 type Few<T> = List<T> where it.size <= 4
 
 data Leaf { grower: Grower, center: Center, day: Day, run: Run, weight: Hundredths }
-data Lot { buyer: Buyer, first: Run, second: Run, price: Money }
+data Lot { buyer: Buyer, first: Run, second: Run, price: Money, size: LotSize = 100 }
 data Terms { advance: Cents, reserve: Money, minimum: Money }
 
 data World {
@@ -91,8 +92,8 @@ fn Leaf.delivery(self, id: Text) -> Delivery {
 
 fn Lot.sale(self, id: Text) -> Sale {
   var tea = Map<Text, MadeKg>()
-  tea[@first.name] = 1
-  tea[@second.name] = 2
+  tea[@first.name] = Weight.units(@size)
+  tea[@second.name] = Weight.units(2 * @size)
   Sale { id, buyer: @buyer.name, tea, price: @price }
 }
 

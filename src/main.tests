@@ -292,3 +292,43 @@ test "a refused run of final shares is named" with scenarios {
     expect run_command("season bad") == refused(`final shares "F1": the season is closed`)
   })
 }
+
+// A season and its events, for each place where a grower's name can be given.
+fn files_naming(grower: Str) -> List<(Text, Text)> {
+  (season, name) = (season_json.utf8_lossy(), json.encode(grower))
+  handover = `{"id":"2026","pools":{},"balances":{NAME:-100}}`
+  revision = `[{"type":"revision","id":"R1","changes":[CHANGE]}]`
+  added = `{"type":"add_delivery","id":"D5","grower":NAME,"center":"Litein",`
+    + `"date":"2026-06-01","batch":"B1","kg":5}`
+  files: List<(Text, Text)> = [
+    (season, `[{"type":"payments","id":"P1","payments":[{"grower":NAME,"final_share":17400}]}]`),
+    (season.replace(`"achieng"`, "NAME"), "[]"),
+    (season, revision.replace("CHANGE", added)),
+    (
+      season,
+      revision.replace("CHANGE", `{"type":"correct_delivery","delivery":"D1","grower":NAME}`),
+    ),
+    (next_season(handover), "[]"),
+    (season, `[{"type":"bring_forward","handover":` + handover + "}]"),
+  ]
+
+  files.map(((first, later)) => (first.replace("NAME", name), later.replace("NAME", name)))
+}
+
+fn run_naming(grower: Str, place: Int) -> CommandResult {
+  (season, events) = files_naming(grower)[place]
+  write_file("named", season)
+  write_file("naming", events)
+  run_command("named naming")
+}
+
+test "a name with a stray space is refused, wherever it's given" with scenarios {
+  with_tool(() => {
+    place = each(0..files_naming("").size)
+    expect run_naming("mary achieng", place).exit_code == 0
+
+    answer = run_naming(each("achieng ", " achieng", "achieng\t"), place)
+    expect (answer.exit_code, answer.stdout) == (1, "")
+    expect answer.stderr.contains("with white space")
+  })
+}

@@ -332,3 +332,30 @@ test "a name with a stray space is refused, wherever it's given" with scenarios 
     expect answer.stderr.contains("with white space")
   })
 }
+
+table Piece  | letters: Str | is_seen: Bool {
+  word       | "achieng"    | true
+  accent     | "ũ"          | true
+  ideograph  | "茶"         | true
+  space      | " "          | false
+  tab        | "\t"         | false
+  new_line   | "\n"         | false
+  vertical   | "\u{b}"      | false
+  no_break   | "\u{a0}"     | false
+  wide       | "\u{3000}"   | false
+  zero_width | "\u{200b}"   | false
+  order_mark | "\u{feff}"   | false
+}
+
+fn can_read(season: Str, events: Str) -> Bool {
+  _ = json.decode_strict<Season>(season) catch _ { return false }
+  _ = json.decode_strict<List<Event>>(events) catch _ { return false }
+  true
+}
+
+test "a name is taken just if its first and last characters can be seen" (pieces: List<Piece>) {
+  is_sound = pieces.first()?.is_seen == true and pieces.last()?.is_seen == true
+  for (season, events) in files_naming(pieces.map(piece => piece.letters).join("")) {
+    expect can_read(season, events) == is_sound
+  }
+}

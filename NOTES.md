@@ -67,15 +67,16 @@ None.
 - If a pool is declared with no leaf, only `retain_percent` of that income counts as the reserve's.
   The rest pays leaf that's recorded later, at the `declared_rate` or else the policy's.
 - When a sum is split, odd shillings go to the largest remainders, and on a tie to the earlier part.
-- Ids are compared exactly, and there's no list of growers, so a new spelling is a new grower.
+- Ids are compared exactly. Only a grower's name is refused for white space at its ends. That means
+  any character that would leave a name blank, such as a no-break or a zero-width space.
 - An amount or a weight above 100 trillion is refused, and so is a total above that of a pool's
   income, costs or made tea, of a grower's leaf in a pool, or of the season's payouts with their
   odd shillings.
 - That limit also covers, in either direction, each amount in a handover that's brought in, and the
   sum of all that a book has been brought for one pool or grower, the opening handover included.
   Payments and closes don't reset that sum. A cost that's brought counts toward the pool's costs.
-- A handover has to give its `id`, `pools` and `balances`, and no grower's name may be blank. One
-  that's brought in is shown as it was given, in its own order and with any zeros.
+- A handover has to give its `id`, `pools` and `balances`. One that's brought in is shown as it was
+  given, in its own order and with any zeros.
 - A pool that `brought_forward` names can't give a `reserve`, even if its amount is 0. A pool that
   it doesn't name keeps its own.
 - A later negative amount never takes back the opening reserve. It's a cost, under the draw limit.

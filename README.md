@@ -87,6 +87,10 @@ Money is in whole shillings. Weights, rates and percentages have up to two decim
 
 A payment has a `grower`, an `advance`? and a `final_share`?.
 
+A grower's name is refused, wherever it's given, if it's blank or begins or ends with white space.
+There's no list of growers, so **any other spelling is a new grower**, who has none of the old one's
+balance.
+
 ## How the money moves
 
 1. **Tracing.** A lot's money goes to its batches' pools by weight. A cost that names no pool is
@@ -213,4 +217,4 @@ revisions. Each revision goes through all the records, so put many corrections i
 `correct_center` still goes through all the deliveries, so at that size a thousand of them take
 about 17 seconds. A run of final shares with 1.5 million payslips adds about five seconds.
 
-Ranges, ids and references between records are checked at run time, as they come in.
+Ranges, ids, names and references between records are checked at run time, as they come in.

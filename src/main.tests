@@ -359,3 +359,9 @@ test "a name is taken just if its first and last characters can be seen" (pieces
     expect can_read(season, events) == is_sound
   }
 }
+
+test "a blank name is refused as blank" with scenarios {
+  with_tool(() => {
+    expect run_naming(each("", " "), each(0..files_naming("").size)).stderr.contains("blank")
+  })
+}

@@ -1,10 +1,10 @@
 // Carries each grower's adjustments into their next payments.
 import ./amounts { Percent, Shillings, percent_of }
 import ./adjustments { Adjustment, total_for }
-import ./season { Handover, Id }
+import ./season { GrowerName, Handover }
 
 // What a grower is about to be paid, before this season's adjustments.
-pub data Payment { grower: Id, advance: Shillings = 0, final_share: Shillings = 0 }
+pub data Payment { grower: GrowerName, advance: Shillings = 0, final_share: Shillings = 0 }
 
 pub data Payslip {
   grower: Text,

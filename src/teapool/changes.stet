@@ -32,7 +32,12 @@ pub type Ratio = Decimal(4)
 pub type Factor = Ratio where it >= 0, "can't be negative"
 
 // What's left out stays as it is. A weight of 0 strikes the delivery out.
-pub data DeliveryCorrection { delivery: Id, kg: Kg? = none, grower: Id? = none, batch: Id? = none }
+pub data DeliveryCorrection {
+  delivery: Id,
+  kg: Kg? = none,
+  grower: GrowerName? = none,
+  batch: Id? = none,
+}
 
 pub spec fn Change.is_about_leaf(self) -> Bool {
   match self {

@@ -4,7 +4,7 @@ import json { Json }
 import time
 import ./amounts { Kg, Shillings }
 import ./refusals { Kind, Refusal }
-import ./season { Batch, Cost, Delivery, Id, Pool, Sale, Season }
+import ./season { Batch, Cost, Delivery, GrowerName, Id, Pool, Sale, Season }
 
 part changes, removals
 

@@ -5,6 +5,16 @@ import ./amounts { Kg, Percent, Rate, Shillings }
 
 pub type Id = Text where not it.is_blank(), "can't be blank"
 
+// There's no list of growers, so a stray space would make a new one who looks just like the old.
+pub type GrowerName = Id where not is_padded(it), "can't begin or end with white space"
+
+// White space is whatever makes a name blank, which includes the zero-width characters.
+fn is_padded(name: Str) -> Bool {
+  var before_last = name
+  _ = before_last.next_back() else return false
+  name.first_chars(1).is_blank() or name[before_last.size..].is_blank()
+}
+
 pub data Season is Json {
   policy: Policy,
   pools: List<Pool>,
@@ -38,7 +48,7 @@ pub data Batch { id: Id, pool: Id, made_kg: MadeKg }
 pub type MadeKg = Kg where it > 0, "must be above 0"
 
 // Green leaf that a collection center weighed.
-pub data Delivery { id: Id, grower: Id, center: Id, date: time.Date, batch: Id, kg: Kg }
+pub data Delivery { id: Id, grower: GrowerName, center: Id, date: time.Date, batch: Id, kg: Kg }
 
 // One lot of made tea. A blend's money goes to its batches' pools by weight.
 pub data Sale {
@@ -62,9 +72,11 @@ pub data Handover is Json {
   balances: Balances,
 }
 
-// No payment could ever settle a blank grower's balance.
+// No payment could ever settle a balance under a name that a payment can't have.
 pub type Balances = Map<Text, Int>
-  where it.all((grower, _) => not grower.is_blank()), "can't have a blank grower"
+  where it.all((grower, _) => not grower.is_blank()), "can't have a blank grower",
+    it.all((grower, _) => not is_padded(grower)),
+    "can't have a name that begins or ends with white space"
 
 pub fn Handover.for_pool(self, pool: Str) -> Int { @pools.get(pool) else 0 }
 pub fn Handover.for_grower(self, grower: Str) -> Int { @balances.get(grower) else 0 }

@@ -32,6 +32,7 @@ pub type Factor = records.Factor
 // What the cooperative supplies
 pub type Season = season.Season
 pub type Id = season.Id
+pub type GrowerName = season.GrowerName
 pub type Policy = season.Policy
 pub type Pool = season.Pool
 pub type Batch = season.Batch

@@ -16,7 +16,7 @@ None.
    reserve can't pay of them is the only deficit while the rate is above the advance.
 5. A change leaves alone the pools that it doesn't reach.
 6. My adjustment is exactly the change in my payout. It reaches my next payments once, with no
-   shilling lost, and never cuts into an advance.
+   shilling lost, and never cuts into the advance on a payslip.
 7. An event that's refused changes nothing.
 8. A pool's rate is the one that it would have if one grower had all of its leaf, and always had. A
    revision that leaves its income, costs and total weight as they were leaves its rate as it was.
@@ -26,7 +26,7 @@ None.
 11. No shilling is lost or counted twice between seasons, for any grower or pool, however often a
     season is revised and closed. A handover can't come in twice, or return to the book that made
     it.
-12. Nothing brought forward cuts into an advance or overdraws a reserve.
+12. Nothing brought forward cuts into the advance on a payslip, or overdraws a reserve.
 13. What a later handover adds to a reserve changes no rate or draw limit, now or later.
 14. A closed book makes no payments.
 15. A book makes its run of final shares once at most, and leaves out nobody who has leaf.
@@ -48,10 +48,14 @@ None.
 - The guarantee outranks the reserve policy. A pool that can't pay its advance empties its reserve
   before it shows a deficit.
 - Nothing is recovered from a monthly advance, so a grower who gets no final share keeps owing.
+- A grower has one balance, in which a debt cancels a credit. So the advance on a missed delivery
+  isn't one that rules 6 and 12 protect.
 - Removed weight "earned" the whole shillings that it added to the payout, at the rate before the
   correction.
 - A default gives the total paid for its lots, so a later one with more records a recovery. A loss
   falls on the lots by what each had been paid, and a recovery by what each was owed.
+- A default that names no lots covers all that its buyer has bought by then, resales included.
+- No change lowers or removes a cost.
 - A resale is a new sale. A lot with a price of 0 has nothing unpaid, so it counts as paid tea. If
   several batches pass the limit on that, the refusal names the first in the season's list.
 - A center's correction multiplies the weights as they then stand, includes both of its dates, and

@@ -1,5 +1,8 @@
 # Reviews
 
+Both bugs below have since been mended, and the owner has settled every question. Tea that's sold
+twice and a name with a stray space are now refused. The rest stay as the program answered them.
+
 ## 2027-01-08, at 03f928e
 
 One bug was found. All of this was tried through the built command:

@@ -23,9 +23,7 @@ pub proof fn gain_reaches_late_leaf(book: Book, at: Size) {
   if now.rate.units < raised and raised > first.rate.units {
     // The gain would pay for one more cent, and leave the reserve all that it was declared with.
     prove gain > 0
-    prove now.totals.weight() * (raised - first.rate.units) <= gain * per_shilling
     prove now.totals.weight() * (now.rate.units + 1 - first.rate.units) <= gain * per_shilling
-    prove now.totals.weight() * raised <= (now.totals.net() - retained) * per_shilling
     prove earned(now.totals.weight(), now.rate.units + 1) <= now.totals.net() - retained
     prove max(first.totals.net(), 0) * book.policy.retain_percent.units / 10_000 <= retained
   }

@@ -165,7 +165,13 @@ internal fn Accounts.pay_shares(
   }
 
   var payslips = List<Payslip>()
-  for share in shares {
+  for at, share in shares {
+    invariant every later in shares[at..] {
+      @balance_of(later.grower) == (old self).balance_of(later.grower)
+    }
+
+    invariant every slip in payslips { slip.pays_rest(old self, recover_percent) }
+
     added = @settled_with(share.grower)
     if_first = adjustment_for(@balance_of(share.grower) + added, share, recover_percent)
     payslips.push(@settle(share, max(if_first - added, -share.final_share)))

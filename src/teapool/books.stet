@@ -218,6 +218,10 @@ pub fn Book.declare(given: Season) -> Book fails Refusal {
     book.event_ids.add(opening.id)
   }
 
+  prove every grower: Text {
+    book.accounts.balance_of(grower) == book.brought.for_grower(grower)
+  }
+
   book
 }
 

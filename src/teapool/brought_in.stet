@@ -39,6 +39,12 @@ internal fn Brought.new(opening: Handover?, known: Map<Text, Pool>) -> Brought {
   }
 
   claim if succeeds and opening is some(handover) { names_only(known, handover) }
+  claim if succeeds {
+    every grower: Text {
+      result.for_grower(grower)
+        == if opening is some(handover) { handover.for_grower(grower) } else { 0 }
+    }
+  }
 
   var brought = Brought {}
   handover = opening else return brought

@@ -203,6 +203,7 @@ Only tested:
 - that a change leaves alone the pools that aren't in its trace;
 - that a handover is refused past the limits, or beside a pool's own `reserve`, and that its growers
   are in order;
+- which growers' names are refused, and which batch a refusal names;
 - reading and printing.
 
 A book can't tell if a handover was never brought in, or was also brought into another book.
@@ -210,7 +211,8 @@ A book can't tell if a handover was never brought in, or was also brought into a
 The tests run generated seasons and events beside a plain model, which keeps its own records, and
 beside a book in which one grower has all the leaf. They follow every shilling through three seasons
 that are revised and closed again and again, and through a season that's revised before and after
-its run of final shares.
+its run of final shares. They compare pairs of books too: with and without advances before that
+run, and with leaf that's recorded late or on time.
 
 They also run a season of a million deliveries, which takes about two seconds and 850 MB with three
 revisions. Each revision goes through all the records, so put many corrections in one. Each

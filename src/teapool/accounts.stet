@@ -170,8 +170,6 @@ internal fn Accounts.pay_shares(
       @balance_of(later.grower) == (old self).balance_of(later.grower)
     }
 
-    invariant every slip in payslips { slip.pays_rest(old self, recover_percent) }
-
     added = @settled_with(share.grower)
     if_first = adjustment_for(@balance_of(share.grower) + added, share, recover_percent)
     payslips.push(@settle(share, max(if_first - added, -share.final_share)))

@@ -10,32 +10,31 @@ None.
 3. Weight taken off my record is never charged to me at more than it earned. If a revision leaves a
    pool with some leaf, no more than before, and no less income after costs, its rate doesn't fall.
    So that charge is the most that I lose there, whoever the weight went to.
-4. A reserve is never overdrawn, and a revision draws more than the policy allows only to pay the
-   guaranteed advance or the odd shillings of rounding payouts up. Those come to less than a
+4. A reserve is never overdrawn, whatever is brought forward. It's drawn past the policy's limit only
+   for the guaranteed advance or the odd shillings of rounding payouts up. Those come to less than a
    shilling for each grower with leaf in the pool, after any number of revisions. What an empty
    reserve can't pay of them is the only deficit while the rate is above the advance.
-5. A change leaves alone the pools that it doesn't reach.
-6. My adjustment is exactly the change in my payout. It reaches my next payments once, with no
-   shilling lost, and never cuts into the advance on a payslip.
+5. A change leaves alone the pools that it doesn't reach, and a default or a recovery never takes
+   money from one lot and gives it to another.
+6. My adjustment is exactly the change in my payout, and reaches my next payments once, with no
+   shilling lost. No debt, this season's or one that's brought forward, cuts into the advance on a
+   payslip.
 7. An event that's refused changes nothing.
-8. A pool's rate is the one that it would have if one grower had all of its leaf, and always had. A
-   revision that leaves its income, costs and total weight as they were leaves its rate as it was.
-9. A default or a recovery never takes money from one lot and gives it to another.
-10. Putting the records back as they were restores every payout. A rate is above a `declared_rate`
-    only while the pool has more income after costs, or less leaf, than when it was declared.
-11. No shilling is lost or counted twice between seasons, for any grower or pool, however often a
-    season is revised and closed. A handover can't come in twice, or return to the book that made
-    it.
-12. Nothing brought forward cuts into the advance on a payslip, or overdraws a reserve.
-13. What a later handover adds to a reserve changes no rate or draw limit, now or later.
-14. A closed book makes no payments.
-15. A book makes its run of final shares once at most, and leaves out nobody who has leaf.
-16. That run changes no pool's figures.
-17. Advances paid before that run never change what I get besides them, up to and including the run,
-    unless I've already had more than that. The run then pays me nothing.
-18. A gain reaches the growers even if their leaf was recorded late.
-19. No revision leaves a batch's paid tea both more than 1% above its `made_kg`, and above what it
+8. A pool's rate is the one that it would have if one grower had always had all of its leaf, and no
+   later handover had added to its reserve. Such an addition changes no draw limit either. A
+   revision that leaves the pool's income, costs and total weight as they were leaves its rate too.
+9. Putting the records back as they were restores every payout.
+10. A gain reaches the growers even if their leaf was recorded late. But a rate is above a
+    `declared_rate` only while the pool has more income after costs, or less leaf, than when it was
+    declared.
+11. No revision leaves a batch's paid tea both more than 1% above its `made_kg`, and above what it
     was at the declaration.
+12. A book makes its run of final shares once at most. The run leaves out nobody who has leaf, and
+    changes no pool's figures. Advances paid before it never change what I get besides them, up to
+    and including the run, unless I've already had more than that. The run then pays me nothing.
+13. No shilling is lost or counted twice between seasons, for any grower or pool, however often a
+    season is revised and closed. A closed book makes no payments, and a handover can't come in
+    twice, or return to the book that made it.
 
 ## Other rules that a user would notice
 - Advances are taken to have been paid in full, at the pool's one rate, on the recorded weight. So
@@ -49,7 +48,7 @@ None.
   before it shows a deficit.
 - Nothing is recovered from a monthly advance, so a grower who gets no final share keeps owing.
 - A grower has one balance, in which a debt cancels a credit. So the advance on a missed delivery
-  isn't one that rules 6 and 12 protect.
+  isn't one that rule 6 protects.
 - Removed weight "earned" the whole shillings that it added to the payout, at the rate before the
   correction.
 - A default gives the total paid for its lots, so a later one with more records a recovery. A loss

@@ -1,15 +1,7 @@
-import ./records { BuyerDefault, DeliveryCorrection }
-import ./amounts { Kg, Rate, Shillings }
-import ./samples { sample_season }
+import ./records { DeliveryCorrection }
+import ./amounts { Rate, Shillings }
+import ./samples { default_by, delivery_by, late_delivery, reweigh, sample_season }
 import ./season { Cost, Pool, Sale }
-
-fn default_by(buyer: Text, paid: Shillings) -> Change {
-  :buyer_default(BuyerDefault { buyer, paid })
-}
-
-fn reweigh(delivery: Text, kg: Kg) -> Change {
-  :correct_delivery(DeliveryCorrection { delivery, kg })
-}
 
 fn Book.summary(self) -> Text {
   @current.map(each => "{each.rate} with {each.closing_reserve()} in reserve").join(", ")
@@ -47,8 +39,7 @@ test "when a defaulter pays after all, what was held back is returned" {
 // Nile Packers has paid in full for S3, which is mostly standard tea, and nothing for S2.
 fn after_second_notice(paid: Shillings) -> List<Shillings> {
   var book = Book.declare(sample_season())
-  first = BuyerDefault { buyer: "Nile Packers", paid: 0, sales: ["S2"] }
-  _ = book.revise("R1", [:buyer_default(first)])
+  _ = book.revise("R1", [default_by("Nile Packers", 0, sales: ["S2"])])
   _ = book.revise("R2", [default_by("Nile Packers", paid)])
   book.current.map(each => each.totals.income)
 }
@@ -66,13 +57,6 @@ test "weight that's struck out after a cut costs no more in all than it was decl
   expect revision.by_grower()["achieng"] == -600 * 38
   expect book.accounts.balance_of("achieng") == -600 * 54
 }
-
-// A delivery like achieng's D1, by another grower.
-fn delivery_by(grower: Text, kg: Kg) -> Delivery {
-  Delivery { ..sample_season().deliveries[0], id: grower, grower, kg }
-}
-
-fn late_delivery(grower: Text, kg: Kg) -> Change { :add_delivery(delivery_by(grower, kg)) }
 
 fn Book.fine_pool(self) -> Text {
   now = @current[0]

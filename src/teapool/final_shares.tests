@@ -1,6 +1,6 @@
-import ./amounts { Kg, Shillings }
-import ./records { BuyerDefault, DeliveryCorrection }
-import ./samples { sample_season, sample_with }
+import ./amounts { Shillings }
+import ./records { DeliveryCorrection }
+import ./samples { default_by, handover, late_delivery, reweigh, sample_season, sample_with }
 import ./season { MadeKg, Sale }
 
 // Each payslip's final share, adjustment, amount paid and amount carried.
@@ -26,16 +26,7 @@ const example_payslips: List<Text> = [
 ]
 
 fn opening_with(balances: [(Text, Int)]) -> Season {
-  opening = Handover { id: "2026", pools: Map(), balances: Map.of_pairs(balances) }
-  Season { ..sample_season(), brought_forward: opening }
-}
-
-fn coast_paid(paid: Shillings) -> Change {
-  :buyer_default(BuyerDefault { buyer: "Coast Traders", paid })
-}
-
-fn achieng_delivered(kg: Kg) -> Change {
-  :correct_delivery(DeliveryCorrection { delivery: "D1", kg })
+  Season { ..sample_season(), brought_forward: handover("2026", [], balances) }
 }
 
 test "each grower gets one payslip over all pools, in order of name" {
@@ -45,11 +36,8 @@ test "each grower gets one payslip over all pools, in order of name" {
 }
 
 test "last season's debts are held back from the final shares" {
-  opening = Handover {
-    id: "2026",
-    pools: Map.of_pairs([("fine", 6000), ("standard", 9016)]),
-    balances: Map.of_pairs([("achieng", -2100), ("baraka", -4569)]),
-  }
+  opening =
+    handover("2026", [("fine", 6000), ("standard", 9016)], [("achieng", -2100), ("baraka", -4569)])
 
   var given = Season { ..sample_season(), brought_forward: opening }
   for edit pool in given.pools { pool.reserve = 0 }
@@ -73,7 +61,7 @@ test "a grower with a balance and no leaf has a share of 0" {
 
 test "a default that the reserve covers leaves the shares alone" {
   var book = Book.declare(sample_season())
-  _ = book.revise("R1", [coast_paid(27_000)])
+  _ = book.revise("R1", [default_by("Coast Traders", 27_000)])
   expect book.current[0].rate == 54
   expect book.run_shares() == example_payslips
 }
@@ -131,11 +119,11 @@ test "advances alone, or a payment that was refused, don't stop the run" {
 
 test "a cut in the rate is charged once, and a recovery after the run returns it" {
   var book = Book.declare(sample_season())
-  _ = book.revise("R1", [coast_paid(10_000)])
+  _ = book.revise("R1", [default_by("Coast Traders", 10_000)])
   expect book.run_shares()
     == ["achieng: 7800 + 0 = 7800, 0", "baraka: 17992 + 0 = 17992, 0", example_payslips[2]]
 
-  _ = book.revise("R2", [coast_paid(30_000)])
+  _ = book.revise("R2", [default_by("Coast Traders", 30_000)])
   expect book.accounts.carried() == Map.of_pairs([("achieng", 9600), ("baraka", 6400)])
 }
 
@@ -158,16 +146,12 @@ test "a rise that went out with an advance comes off the share in full" {
   expect book.run_shares()[0] == "achieng: 33600 + -16200 = 17400, 0"
 }
 
-fn gulf_paid(paid: Shillings) -> Change {
-  :buyer_default(BuyerDefault { buyer: "Gulf Blenders", paid })
-}
-
 // All of S4 is declared unpaid, and is then paid, which raises chebet's share from 0 to 19,208.
 fn after_a_recovery(take given: Season) -> Book {
   given.sales[3].unpaid = 80_000
 
   var book = Book.declare(given)
-  _ = book.revise("R1", [gulf_paid(80_000)])
+  _ = book.revise("R1", [default_by("Gulf Blenders", 80_000)])
   book
 }
 
@@ -186,7 +170,7 @@ test "a rise that went out with an advance isn't paid again" {
 test "a grower who has had more than her share is paid nothing, and carries the rest" {
   var book = after_a_recovery(sample_season())
   _ = book.pay_advance("chebet", 2000)
-  _ = book.revise("R2", [gulf_paid(60_000)])
+  _ = book.revise("R2", [default_by("Gulf Blenders", 60_000)])
   expect book.run_shares()[2] == "chebet: 8404 + -8404 = 0, -10804"
 }
 
@@ -212,8 +196,7 @@ test "an old debt is recovered just as far, with or without an advance before th
 
 test "weight that changes hands takes its share along, and its advance is the adjustment" {
   var book = Book.declare(sample_season())
-  late = Delivery { ..sample_season().deliveries[0], id: "D5", grower: "dalia", kg: 100 }
-  _ = book.revise("R1", [achieng_delivered(500), :add_delivery(late)])
+  _ = book.revise("R1", [reweigh("D1", 500), late_delivery("dalia", 100)])
 
   payslips = book.run_shares()
   expect payslips[0] == "achieng: 14500 + -2500 = 12000, 0"
@@ -222,7 +205,7 @@ test "weight that changes hands takes its share along, and its advance is the ad
 
 fn achieng_struck_out(opening_balance: Int) -> Text {
   var book = Book.declare(opening_with([("achieng", opening_balance)]))
-  _ = book.revise("R1", [achieng_delivered(0)])
+  _ = book.revise("R1", [reweigh("D1", 0)])
   book.run_shares()[0]
 }
 

@@ -1,18 +1,6 @@
-import ./amounts { Shillings }
-import ./records { BuyerDefault }
-import ./samples { sample_season }
+import ./samples { default_by, resale, sample_season }
 import ./season { MadeKg, Sale }
 import ./teapool { Book, Change }
-
-// The example season has sold all 500 kg of B3, and 400 of them are Gulf Blenders' lot S4.
-fn resale(kg: MadeKg, price: Shillings, unpaid: Shillings = 0) -> Change {
-  tea = Map.of_pairs<Text, MadeKg>([("B3", kg)])
-  :add_sale(Sale { id: "S5", buyer: "Nile Packers", tea, price, unpaid })
-}
-
-fn gulf_paid(paid: Shillings) -> Change {
-  :buyer_default(BuyerDefault { buyer: "Gulf Blenders", paid })
-}
 
 fn standard_rate_after(edit book: Book, changes: [Change]) -> Text {
   _ = book.revise("R{book.event_ids.size}", changes)
@@ -27,11 +15,11 @@ test "a resale whose default was forgotten is refused, and changes nothing" {
 
 test "a resale is accepted with its default, and the first buyer can't then pay in full" {
   var book = Book.declare(sample_season())
-  var changes: List<Change> = [gulf_paid(0), resale(400, 60_000)]
+  var changes: List<Change> = [default_by("Gulf Blenders", 0), resale(400, 60_000)]
   if each(false, true) { changes.reverse() }
   expect standard_rate_after(edit book, changes) == "28.00"
-  expect standard_rate_after(edit book, [gulf_paid(80_000)]) fails :oversold("B3")
-  expect standard_rate_after(edit book, [gulf_paid(20_000)]) == "36.00"
+  expect standard_rate_after(edit book, [default_by("Gulf Blenders", 80_000)]) fails :oversold("B3")
+  expect standard_rate_after(edit book, [default_by("Gulf Blenders", 20_000)]) == "36.00"
 }
 
 test "paid tea may be up to 1% above what was made" {
@@ -46,8 +34,8 @@ test "a batch that was declared with too much paid tea may go back to that, and 
 
   var book = Book.declare(given)
   expect book.current[1].rate == 38.02
-  expect standard_rate_after(edit book, [gulf_paid(0)]) == "20.00"
-  expect standard_rate_after(edit book, [gulf_paid(80_000)]) == "38.02"
+  expect standard_rate_after(edit book, [default_by("Gulf Blenders", 0)]) == "20.00"
+  expect standard_rate_after(edit book, [default_by("Gulf Blenders", 80_000)]) == "38.02"
   expect standard_rate_after(edit book, [resale(0.01, 1)]) fails :oversold("B3")
 }
 

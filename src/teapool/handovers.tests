@@ -1,24 +1,14 @@
 // Tests of closing a season, and of carrying it into the next.
 import json
 import time
-import ./amounts { max_amount }
-import ./samples { sample_season }
-import ./teapool {
-  Book, BuyerDefault, CenterCorrection, Change, Handover, Payment, Season, Shillings,
-}
-
-fn paid_by(buyer: Text, paid: Shillings) -> List<Change> {
-  [:buyer_default(BuyerDefault { buyer, paid })]
-}
-
-fn handover(id: Text, pools: [(Text, Int)], balances: [(Text, Int)] = []) -> Handover {
-  Handover { id, pools: Map.of_pairs(pools), balances: Map.of_pairs(balances) }
-}
+import ./records { CenterCorrection }
+import ./samples { default_by, handover, sample_season }
+import ./season { Cost }
 
 // The example season, after its events.
 fn example_book() -> Book {
   var book = Book.declare(sample_season())
-  _ = book.revise("R1", paid_by("Coast Traders", 10_000))
+  _ = book.revise("R1", [default_by("Coast Traders", 10_000)])
   scale = CenterCorrection { center: "Kapkoros", factor: 0.9, from: time.Date.of(2026, 5, 1) }
   _ = book.revise("R2", [:correct_center(scale)])
   _ = book.pay("P1", [
@@ -54,7 +44,7 @@ test "a closed book refuses payments, and a close needs a new id" {
 test "what a defaulter pays a closed season goes into its next handover" {
   var book = example_book()
   _ = book.close("2026")
-  _ = book.revise("R3", paid_by("Coast Traders", 30_000))
+  _ = book.revise("R3", [default_by("Coast Traders", 30_000)])
   expect book.close("late")
     == handover("late", [("fine", 4000), ("standard", 0)], [("achieng", 9600), ("baraka", 6400)])
 }
@@ -65,7 +55,7 @@ test "a handover has the pools in their own order, and the growers by name" {
   given.deliveries.reverse()
 
   var book = Book.declare(given)
-  _ = book.revise("R1", paid_by("Gulf Blenders", 0))
+  _ = book.revise("R1", [default_by("Gulf Blenders", 0)])
   expect json.encode(book.close("2026"))
     == `{"id":"2026","pools":{"standard":-39000,"fine":10000},`
       + `"balances":{"baraka":-12792,"chebet":-19208}}`
@@ -115,7 +105,7 @@ test "a grower who delivers nothing keeps their balance, under this season's pol
 
 fn after_gulf_default() -> Book {
   var book = Book.declare(sample_season())
-  _ = book.revise("R1", paid_by("Gulf Blenders", 0))
+  _ = book.revise("R1", [default_by("Gulf Blenders", 0)])
   book
 }
 
@@ -170,7 +160,7 @@ test "a late recovery reaches the growers and the reserve once, and leaves the d
     Payment { grower: "achieng", final_share: 17_400 },
     Payment { grower: "baraka", advance: 1800, final_share: 10_000 },
   ])
-  _ = last.revise("R3", paid_by("Coast Traders", 30_000))
+  _ = last.revise("R3", [default_by("Coast Traders", 30_000)])
   late = last.close("late")
 
   expect book.bring_forward(late).by_grower().is_empty()
@@ -178,7 +168,7 @@ test "a late recovery reaches the growers and the reserve once, and leaves the d
   expect book.accounts.carried() == Map.of_pairs([("achieng", 9600), ("baraka", 4331)])
   expect book.bring_forward(late) fails :repeated(:event, "late")
 
-  _ = book.revise("R1", paid_by("Coast Traders", 10_000))
+  _ = book.revise("R1", [default_by("Coast Traders", 10_000)])
   expect figures(book, "fine") == "39.00, costs 10000, moved 1000, reserve 11000, deficit 0"
 }
 
@@ -191,7 +181,7 @@ test "a handover can't return to the book that made it, or to one that opened wi
 
 test "a late recovery cancels the opening cost, as if the buyer had paid on time" {
   var last = after_gulf_default(), book = Book.declare(next_season(last.close("2026")))
-  _ = last.revise("R2", paid_by("Gulf Blenders", 80_000))
+  _ = last.revise("R2", [default_by("Gulf Blenders", 80_000)])
   late = last.close("late")
   expect late == handover(
     "late",
@@ -220,7 +210,7 @@ test "a late loss takes back what was added to the reserve, and the rest is a co
 
 test "what's added to a reserve pays its deficit, which returns if that's taken back" {
   var book = next_book()
-  _ = book.revise("R1", paid_by("Gulf Blenders", 0))
+  _ = book.revise("R1", [default_by("Gulf Blenders", 0)])
   expect figures(book, "standard") == "20.00, costs 20000, moved -9016, reserve 0, deficit 30984"
 
   _ = book.bring_forward(handover("a", [("standard", 1000)]))
@@ -284,7 +274,7 @@ test "a cost that's brought counts toward the limit on a pool's costs" {
   full = copy book
   expect book.bring_forward(handover("b", [("fine", -1)])) fails :too_large(:pool, "fine")
 
-  stamp = teapool.Cost { id: "stamp", amount: 1, pool: "fine" }
+  stamp = Cost { id: "stamp", amount: 1, pool: "fine" }
   expect book.revise("b", [:add_cost(stamp)]) fails :too_large(:pool, "fine")
   expect book == full
 }

@@ -1,18 +1,21 @@
 import ./records { DeliveryCorrection }
 import ./amounts { Rate, Shillings }
-import ./samples { default_by, delivery_by, late_delivery, reweigh, sample_season }
+import ./samples {
+  default_by, delivery_by, figures, fine, late_delivery, pools_after, reweigh, sample_season,
+  standard,
+}
 import ./season { Cost, Pool, Sale }
 
-fn Book.summary(self) -> Text {
-  @current.map(each => "{each.rate} with {each.closing_reserve()} in reserve").join(", ")
-}
+const fine_as_declared = "54.00 pays 54000, costs 10000, moved 6000, reserve 10000, deficit 0"
+const standard_as_declared = "36.00 pays 72000, costs 20000, moved 8000, reserve 9000, deficit 0"
 
 test "a default cuts only the pool whose tea was bought" {
   var book = Book.declare(sample_season())
-  expect book.summary() == "54.00 with 10000 in reserve, 36.00 with 9000 in reserve"
+  expect book.current.map(figures) == [fine_as_declared, standard_as_declared]
 
   revision = book.revise("R1", [default_by("Coast Traders", 10_000)])
-  expect book.summary() == "38.00 with 6000 in reserve, 36.00 with 9000 in reserve"
+  expect book.current.map(figures)
+    == ["38.00 pays 38000, costs 10000, moved 2000, reserve 6000, deficit 0", standard_as_declared]
   expect revision.traces[0].pools == ["fine"]
   expect revision.by_grower() == Map.of_pairs([("achieng", -9600), ("baraka", -6400)])
 }
@@ -23,7 +26,8 @@ test "small losses draw no more than one large loss" {
     _ = book.revise("R{paid}", [default_by("Coast Traders", paid * 1000)])
   }
 
-  expect book.summary() == "38.00 with 6000 in reserve, 36.00 with 9000 in reserve"
+  expect book.current.map(figures)
+    == ["38.00 pays 38000, costs 10000, moved 2000, reserve 6000, deficit 0", standard_as_declared]
 }
 
 test "when a defaulter pays after all, what was held back is returned" {
@@ -58,38 +62,34 @@ test "weight that's struck out after a cut costs no more in all than it was decl
   expect book.accounts.balance_of("achieng") == -600 * 54
 }
 
-fn Book.fine_pool(self) -> Text {
-  now = @current[0]
-  "{now.rate} pays {now.payouts}, reserve {now.closing_reserve()}, deficit {now.deficit}"
-}
-
 // Each grower's adjustment in the fine pool, for weight and then for the rate.
 fn Revision.fine_adjustments(self) -> List<Text> {
-  @pools[0].adjustments.map(each => "{each.grower}: {each.for_weight}, {each.for_rate}")
+  @pools[fine].adjustments.map(each => "{each.grower}: {each.for_weight}, {each.for_rate}")
 }
 
 test "at the draw limit, weight that goes to another grower costs just what it earned" {
   var book = Book.declare(sample_season())
   _ = book.revise("R1", [default_by("Coast Traders", 10_000)])
   revision = book.revise("R2", [reweigh("D1", 599.7), late_delivery("dan", 0.3)])
-  expect book.fine_pool() == "38.00 pays 38001, reserve 5999, deficit 0"
-  expect book.current[0].reserve_movement == 1999
-  expect book.current[1] == book.declared[1]
+  expect figures(book.current[fine])
+    == "38.00 pays 38001, costs 10000, moved 1999, reserve 5999, deficit 0"
+  expect book.current[standard] == book.declared[standard]
   expect revision.fine_adjustments() == ["achieng: -11, 0", "dan: 12, 0"]
 
   _ = book.revise("R3", [reweigh("D1", 600), reweigh("dan", 0)])
-  expect book.summary() == "38.00 with 6000 in reserve, 36.00 with 9000 in reserve"
-  expect book.current[0].payouts == 38_000
+  expect book.current.map(figures)
+    == ["38.00 pays 38000, costs 10000, moved 2000, reserve 6000, deficit 0", standard_as_declared]
 }
 
 test "weight that went to another grower doesn't deepen a later cut" {
   var book = Book.declare(sample_season())
   moved = book.revise("R1", [reweigh("D1", 599.7), late_delivery("dan", 0.3)])
-  expect book.current[0].rate == 54
+  expect book.current[fine].rate == 54
   expect moved.fine_adjustments() == ["achieng: -16, 0", "dan: 17, 0"]
 
   cut = book.revise("R2", [default_by("Coast Traders", 10_000)])
-  expect book.fine_pool() == "38.00 pays 38001, reserve 5999, deficit 0"
+  expect figures(book.current[fine])
+    == "38.00 pays 38001, costs 10000, moved 1999, reserve 5999, deficit 0"
   expect cut.fine_adjustments() == ["achieng: 0, -9595", "baraka: 0, -6400", "dan: 0, -5"]
 }
 
@@ -110,52 +110,56 @@ test "the reserve pays an odd shilling even below its minimum" {
   var book = Book.declare(tight_season(5000))
   revision =
     book.revise("R1", [reweigh("achieng", each(59_999.7, 59_999.69)), late_delivery("dan", 0.3)])
-  expect book.fine_pool() == "38.00 pays 3800001, reserve 4999, deficit 0"
+  expect figures(book.current[fine])
+    == "38.00 pays 3800001, costs 0, moved -1, reserve 4999, deficit 0"
   expect revision.fine_adjustments() == ["achieng: -11, 0", "dan: 12, 0"]
 }
 
 test "with no reserve an odd shilling is a deficit, but a shilling that's lost cuts the rate" {
   var book = Book.declare(tight_season(0))
   _ = book.revise("R1", [reweigh("achieng", 59_999.7), late_delivery("dan", 0.3)])
-  expect book.fine_pool() == "38.00 pays 3800001, reserve 0, deficit 1"
+  expect figures(book.current[fine]) == "38.00 pays 3800001, costs 0, moved 0, reserve 0, deficit 1"
 
   revision = book.revise("R2", [:add_cost(Cost { id: "stamp", amount: 1 })])
-  expect book.fine_pool() == "37.99 pays 3799001, reserve 998, deficit 0"
+  expect figures(book.current[fine])
+    == "37.99 pays 3799001, costs 1, moved 998, reserve 998, deficit 0"
   expect revision.fine_adjustments() == ["achieng: 0, -600", "baraka: 0, -400"]
 }
 
 fn declared_with_dan(reserve: Shillings, declared_rate: Rate?) -> Text {
   var given = tight_season(reserve)
-  given.pools[0].declared_rate = declared_rate
+  given.pools[fine].declared_rate = declared_rate
   given.deliveries[0].kg = 59_999.7
   given.deliveries.push(delivery_by("dan", 0.3))
-  Book.declare(given).fine_pool()
+  figures(Book.declare(given).current[fine])
 }
 
 test "an odd shilling doesn't lower the rate that the policy declares" {
-  expect declared_with_dan(5000, none) == "38.00 pays 3800001, reserve 4999, deficit 0"
+  expect declared_with_dan(5000, none)
+    == "38.00 pays 3800001, costs 0, moved -1, reserve 4999, deficit 0"
 }
 
 test "a chosen rate isn't refused for an odd shilling" {
-  expect declared_with_dan(0, 38) == "38.00 pays 3800001, reserve 0, deficit 1"
+  expect declared_with_dan(0, 38) == "38.00 pays 3800001, costs 0, moved 0, reserve 0, deficit 1"
   expect declared_with_dan(0, 38.01) fails :unsettled("fine", :unfunded)
 }
 
 // The fine pool has just these deliveries, and declares 30.00.
 fn at_thirty(deliveries: List<Delivery>) -> Book {
   var given = Season { ..sample_season(), deliveries }
-  given.pools[0].declared_rate = 30
+  given.pools[fine].declared_rate = 30
   Book.declare(given)
 }
 
 test "the same money and weight keep a chosen rate, however little leaf there is" {
   var book = at_thirty([delivery_by("achieng", 0.55)])
   _ = book.revise("R1", [reweigh("achieng", 0.25), late_delivery("dan", 0.3)])
-  expect book.fine_pool() == "30.00 pays 17, reserve 63983, deficit 0"
+  expect figures(book.current[fine])
+    == "30.00 pays 17, costs 10000, moved 59983, reserve 63983, deficit 0"
 
   var empty = at_thirty([])
   _ = empty.revise("R1", [late_delivery("dan", 0)])
-  expect empty.current[0].rate == 30
+  expect empty.current[fine].rate == 30
 }
 
 // One grower would get 17 shillings for 0.55 kg at 30.90, or for 0.56 kg at 30.35, just as at
@@ -163,41 +167,43 @@ test "the same money and weight keep a chosen rate, however little leaf there is
 test "on very little leaf, a chosen rate rises only with more money or less leaf" {
   var given = tight_season(0)
   given.policy.draw_percent = 50
-  given.pools[0].declared_rate = 30
+  given.pools[fine].declared_rate = 30
   given.sales[0].price = 100
   given.batches[0].made_kg = 200
   given.deliveries = [delivery_by("achieng", 0.25), delivery_by("baraka", 0.3)]
 
   var book = Book.declare(given)
   _ = book.revise("R1", [reweigh("achieng", 0.2)])
-  expect book.current[0].rate == 34
+  expect book.current[fine].rate == 34
 
   _ = book.revise("R2", [reweigh("achieng", 0.25)])
-  expect book.current[0].rate == 30
+  expect book.current[fine].rate == 30
   expect book.accounts.balances.all((_, balance) => balance == 0)
 
   _ = book.revise("R3", [reweigh("achieng", 0.26)])
-  expect book.current[0].rate == 30
+  expect book.current[fine].rate == 30
 
   _ = book.revise("R4", [:add_sale(Sale { ..given.sales[0], id: "sweepings", price: 1 })])
-  expect book.current[0].rate == 32.14
+  expect book.current[fine].rate == 32.14
 
   _ = book.revise("R5", [:add_cost(Cost { id: "stamp", amount: 1 })])
-  expect book.current[0].rate == 30
+  expect book.current[fine].rate == 30
 }
 
 test "on very little leaf, undoing added weight restores a chosen rate" {
   var book = at_thirty([delivery_by("achieng", 0.25), delivery_by("dan", 0.3)])
   _ = book.revise("R1", [reweigh("dan", 1)])
   _ = book.revise("R2", [reweigh("dan", 0.3)])
-  expect book.fine_pool() == "30.00 pays 17, reserve 63983, deficit 0"
+  expect figures(book.current[fine])
+    == "30.00 pays 17, costs 10000, moved 59983, reserve 63983, deficit 0"
   expect book.accounts.balances == Map.of_pairs([("dan", 0)])
 }
 
 test "short of the draw limit, the reserve pays for the rounding of weight that moves" {
   var book = Book.declare(sample_season())
   revision = book.revise("R1", [reweigh("D1", 599.7), late_delivery("dalia", 0.3)])
-  expect book.summary() == "54.00 with 9999 in reserve, 36.00 with 9000 in reserve"
+  expect book.current.map(figures)
+    == ["54.00 pays 54001, costs 10000, moved 5999, reserve 9999, deficit 0", standard_as_declared]
   expect revision.by_grower() == Map.of_pairs([("achieng", -16), ("dalia", 17)])
 }
 
@@ -205,22 +211,26 @@ test "weight that goes to another pool can cut its first grower's rate there too
   var book = Book.declare(sample_season())
   moved = DeliveryCorrection { delivery: "D2", grower: "chebet", batch: "B3" }
   revision = book.revise("R1", [:correct_delivery(moved)])
-  expect book.summary() == "90.00 with 10000 in reserve, 31.66 with 5015 in reserve"
+  expect book.current.map(figures) == [
+    "90.00 pays 54000, costs 10000, moved 6000, reserve 10000, deficit 0",
+    "31.66 pays 75985, costs 20000, moved 4015, reserve 5015, deficit 0",
+  ]
   expect revision.by_grower()["baraka"] == -400 * 54 - 3469
   expect revision.fine_adjustments().has("baraka: -21600, 0")
-  expect revision.pools[1].adjustments.any(
+  expect revision.pools[standard].adjustments.any(
     each => each.grower == "baraka" and each.for_rate == -3469
   )
 }
 
 test "what a chosen rate left in the reserve is under the draw limit, even for missing leaf" {
   var given = sample_season()
-  given.pools[1].declared_rate = 36
+  given.pools[standard].declared_rate = 36
   given.deliveries[3].kg = 0
 
   var book = Book.declare(given)
   _ = book.revise("R1", [reweigh("D4", 1200.5)])
-  expect book.summary() == "54.00 with 10000 in reserve, 27.19 with 26619 in reserve"
+  expect book.current.map(figures)
+    == [fine_as_declared, "27.19 pays 54381, costs 20000, moved 25619, reserve 26619, deficit 0"]
 }
 
 // Declares the sample with all of the standard pool's leaf under a fine batch, and corrects that.
@@ -228,7 +238,7 @@ test "what a chosen rate left in the reserve is under the draw limit, even for m
 fn refiled(declared_rate: Rate?, unpaid: Shillings = 0) -> Book {
   var misfiled = sample_season()
   misfiled.sales[3].unpaid = unpaid
-  misfiled.pools[1].declared_rate = declared_rate
+  misfiled.pools[standard].declared_rate = declared_rate
   for edit delivery in misfiled.deliveries { delivery.batch = "B1" }
 
   var book = Book.declare(misfiled)
@@ -240,31 +250,32 @@ fn refiled(declared_rate: Rate?, unpaid: Shillings = 0) -> Book {
 }
 
 test "a pool that was declared with no leaf pays its final share once the leaf is found" {
-  expect refiled(none).summary() == "54.00 with 10000 in reserve, 36.00 with 9000 in reserve"
-  expect refiled(30).summary() == "54.00 with 10000 in reserve, 30.00 with 21000 in reserve"
+  expect refiled(none).current.map(figures) == [fine_as_declared, standard_as_declared]
+  expect refiled(30).current.map(figures)
+    == [fine_as_declared, "30.00 pays 60000, costs 20000, moved 20000, reserve 21000, deficit 0"]
 
   // Of what the policy retains, it still draws only half.
-  expect refiled(40).summary() == "54.00 with 10000 in reserve, 38.00 with 5000 in reserve"
-}
-
-fn Book.standard_after(edit self, gulf_paid: Shillings) -> Text {
-  _ = @revise("R{@event_ids.size + 1}", [default_by("Gulf Blenders", gulf_paid)])
-  "{@current[1].rate} with {@current[1].closing_reserve()} in reserve"
+  expect refiled(40).current.map(figures)
+    == [fine_as_declared, "38.00 pays 76000, costs 20000, moved 4000, reserve 5000, deficit 0"]
 }
 
 test "a recovery raises a rate that was declared on no leaf, as far as the retention allows" {
   var book = refiled(27, unpaid: 20_000)
   recovery = book.revise("R2", [default_by("Gulf Blenders", 80_000)])
-  expect book.summary() == "54.00 with 10000 in reserve, 36.00 with 9000 in reserve"
+  expect book.current.map(figures) == [fine_as_declared, standard_as_declared]
   expect recovery.by_grower() == Map.of_pairs([("baraka", 7195), ("chebet", 10_804)])
-  expect book.standard_after(60_000) == "27.00 with 6999 in reserve"
+  expect figures(pools_after(edit book, [default_by("Gulf Blenders", 60_000)])[standard])
+    == "27.00 pays 54001, costs 20000, moved 5999, reserve 6999, deficit 0"
 }
 
 test "a cautious rate that was declared on no leaf rises by just the gain" {
   var book = refiled(24, unpaid: 20_000)
-  expect book.summary() == "54.00 with 10000 in reserve, 24.00 with 13000 in reserve"
-  expect book.standard_after(62_000) == "25.00 with 12999 in reserve"
-  expect book.standard_after(80_000) == "34.00 with 13000 in reserve"
+  expect book.current.map(figures)
+    == [fine_as_declared, "24.00 pays 48000, costs 20000, moved 12000, reserve 13000, deficit 0"]
+  expect figures(pools_after(edit book, [default_by("Gulf Blenders", 62_000)])[standard])
+    == "25.00 pays 50001, costs 20000, moved 11999, reserve 12999, deficit 0"
+  expect figures(pools_after(edit book, [default_by("Gulf Blenders", 80_000)])[standard])
+    == "34.00 pays 68000, costs 20000, moved 12000, reserve 13000, deficit 0"
 }
 
 test "a refused revision changes nothing, and an accepted one can't be repeated" {

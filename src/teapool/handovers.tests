@@ -2,7 +2,7 @@
 import json
 import time
 import ./records { CenterCorrection }
-import ./samples { default_by, handover, sample_season }
+import ./samples { default_by, figures, fine, handover, sample_season, standard }
 import ./season { Cost }
 
 // The example season, after its events.
@@ -75,16 +75,12 @@ fn example_handover() -> Handover {
 
 fn next_book() -> Book { Book.declare(next_season(example_handover())) }
 
-fn figures(book: Book, pool: Str) -> Text {
-  now = book.current.first_where(each => each.pool.id == pool) else panic("it's one of the pools")
-  "{now.rate}, costs {now.totals.costs}, moved {now.reserve_movement}, "
-    + "reserve {now.closing_reserve()}, deficit {now.deficit}"
-}
-
 test "the next season opens with the reserves, and recovers the debts from final shares" {
   var book = next_book()
-  expect figures(book, "fine") == "54.00, costs 10000, moved 6000, reserve 12000, deficit 0"
-  expect figures(book, "standard") == "36.00, costs 20000, moved 8000, reserve 17016, deficit 0"
+  expect figures(book.current[fine])
+    == "54.00 pays 54000, costs 10000, moved 6000, reserve 12000, deficit 0"
+  expect figures(book.current[standard])
+    == "36.00 pays 72000, costs 20000, moved 8000, reserve 17016, deficit 0"
   expect book.pay("2026", []) fails :repeated(:event, "2026")
 
   payslips = book.pay("P1", [
@@ -119,7 +115,8 @@ test "a deficit is a cost of the next season's pool, which revisions keep" {
   )
 
   var given = next_season(opening), book = Book.declare(given)
-  expect figures(book, "standard") == "20.00, costs 59000, moved 1000, reserve 1000, deficit 0"
+  expect figures(book.current[standard])
+    == "20.00 pays 40000, costs 59000, moved 1000, reserve 1000, deficit 0"
   expect not book.revise("R1", []).pools.any(pool => pool.is_affected())
 
   given.pools[1].declared_rate = 20.51
@@ -164,12 +161,14 @@ test "a late recovery reaches the growers and the reserve once, and leaves the d
   late = last.close("late")
 
   expect book.bring_forward(late).by_grower().is_empty()
-  expect figures(book, "fine") == "54.00, costs 10000, moved 6000, reserve 16000, deficit 0"
+  expect figures(book.current[fine])
+    == "54.00 pays 54000, costs 10000, moved 6000, reserve 16000, deficit 0"
   expect book.accounts.carried() == Map.of_pairs([("achieng", 9600), ("baraka", 4331)])
   expect book.bring_forward(late) fails :repeated(:event, "late")
 
   _ = book.revise("R1", [default_by("Coast Traders", 10_000)])
-  expect figures(book, "fine") == "39.00, costs 10000, moved 1000, reserve 11000, deficit 0"
+  expect figures(book.current[fine])
+    == "39.00 pays 39000, costs 10000, moved 1000, reserve 11000, deficit 0"
 }
 
 test "a handover can't return to the book that made it, or to one that opened with it" {
@@ -190,17 +189,20 @@ test "a late recovery cancels the opening cost, as if the buyer had paid on time
   )
 
   expect book.bring_forward(late).by_grower() == late.balances
-  expect figures(book, "standard") == "36.00, costs 20000, moved 8000, reserve 17000, deficit 0"
+  expect figures(book.current[standard])
+    == "36.00 pays 72000, costs 20000, moved 8000, reserve 17000, deficit 0"
   expect book.accounts.carried() == late.balances
 }
 
 test "a late loss takes back what was added to the reserve, and the rest is a cost" {
   var book = next_book()
   _ = book.bring_forward(handover("a", [("fine", 4000)]))
-  expect figures(book, "fine") == "54.00, costs 10000, moved 6000, reserve 16000, deficit 0"
+  expect figures(book.current[fine])
+    == "54.00 pays 54000, costs 10000, moved 6000, reserve 16000, deficit 0"
 
   cut = book.bring_forward(handover("b", [("fine", -10_000)]))
-  expect figures(book, "fine") == "53.00, costs 16000, moved 1000, reserve 7000, deficit 0"
+  expect figures(book.current[fine])
+    == "53.00 pays 53000, costs 16000, moved 1000, reserve 7000, deficit 0"
   expect cut.by_grower() == Map.of_pairs([("achieng", -600), ("baraka", -400)])
 
   _ = book.bring_forward(handover("c", [("fine", 6000)]))
@@ -211,13 +213,16 @@ test "a late loss takes back what was added to the reserve, and the rest is a co
 test "what's added to a reserve pays its deficit, which returns if that's taken back" {
   var book = next_book()
   _ = book.revise("R1", [default_by("Gulf Blenders", 0)])
-  expect figures(book, "standard") == "20.00, costs 20000, moved -9016, reserve 0, deficit 30984"
+  expect figures(book.current[standard])
+    == "20.00 pays 40000, costs 20000, moved -9016, reserve 0, deficit 30984"
 
   _ = book.bring_forward(handover("a", [("standard", 1000)]))
-  expect figures(book, "standard") == "20.00, costs 20000, moved -10016, reserve 0, deficit 29984"
+  expect figures(book.current[standard])
+    == "20.00 pays 40000, costs 20000, moved -10016, reserve 0, deficit 29984"
 
   _ = book.bring_forward(handover("b", [("standard", -1000)]))
-  expect figures(book, "standard") == "20.00, costs 20000, moved -9016, reserve 0, deficit 30984"
+  expect figures(book.current[standard])
+    == "20.00 pays 40000, costs 20000, moved -9016, reserve 0, deficit 30984"
 }
 
 test "adding to the reserve of a pool with no leaf leaves its chosen rate" {
@@ -226,7 +231,8 @@ test "adding to the reserve of a pool with no leaf leaves its chosen rate" {
 
   var book = Book.declare(given)
   _ = book.bring_forward(handover("a", [("fine", 1)]))
-  expect figures(book, "fine") == "30.00, costs 10000, moved 60000, reserve 64001, deficit 0"
+  expect figures(book.current[fine])
+    == "30.00 pays 0, costs 10000, moved 60000, reserve 64001, deficit 0"
 }
 
 test "a closed book passes on what it's brought" {

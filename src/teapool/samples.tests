@@ -1,6 +1,8 @@
-// What the tests share: the example season, and changes to it.
+// What the tests share: the example season, changes to it, and one way to print a pool.
 import json
 import ./amounts { Kg, Shillings }
+import ./books { Book }
+import ./pools { Settlement }
 import ./records { BuyerDefault, Change, DeliveryCorrection, Lots }
 import ./season { Delivery, Handover, MadeKg, Sale, Season }
 
@@ -9,7 +11,11 @@ pub const season_json: [u8] = embed "../../examples/season.json"
 // Two pools, three growers, and one lot that's blended from both pools.
 pub fn sample_season() -> Season { json.decode_strict<Season>(season_json) }
 
-// The same, with a piece of its JSON replaced.
+// Where its pools are in a book's lists.
+pub const fine = 0
+pub const standard = 1
+
+// The example season, with a piece of its JSON replaced.
 pub fn sample_with(old_text: Str, new_text: Str) -> Season {
   json.decode_strict<Season>(season_json.replace(old_text, new_text))
 }
@@ -39,4 +45,15 @@ pub fn resale(kg: MadeKg, price: Shillings, unpaid: Shillings = 0) -> Change {
 
 pub fn handover(id: Text, pools: [(Text, Int)], balances: [(Text, Int)] = []) -> Handover {
   Handover { id, pools: Map.of_pairs(pools), balances: Map.of_pairs(balances) }
+}
+
+// Makes a revision under the next id, and returns the pools as they then stand.
+pub fn pools_after(edit book: Book, changes: [Change]) -> List<Settlement> {
+  book.revise("R{book.event_ids.size + 1}", changes).pools.map(pool => pool.after)
+}
+
+// Starts with the rate. What's "moved" went to the reserve, or came from it if it's negative.
+pub fn figures(pool: Settlement) -> Text {
+  "{pool.rate} pays {pool.payouts}, costs {pool.totals.costs}, moved {pool.reserve_movement}, "
+    + "reserve {pool.closing_reserve()}, deficit {pool.deficit}"
 }

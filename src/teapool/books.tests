@@ -1,8 +1,8 @@
-import ./records { DeliveryCorrection }
+import ./records { CenterCorrection, DeliveryCorrection }
 import ./amounts { Rate, Shillings }
 import ./samples {
-  default_by, delivery_by, figures, fine, late_delivery, pools_after, reweigh, sample_season,
-  standard,
+  default_by, delivery_by, figures, fine, late_delivery, pools_after, resale, reweigh,
+  sample_season, standard,
 }
 import ./season { Cost, Pool, Sale }
 
@@ -52,6 +52,41 @@ test "a second notice doesn't move the first one's loss to another pool" {
   expect after_second_notice(36_000) == [46_000, 100_000]
   expect after_second_notice(30_000) == [40_000, 100_000]
   expect after_second_notice(27_000) == [39_000, 98_000]
+}
+
+test "a default that names no lots covers a resale too" {
+  var book = Book.declare(sample_season())
+  _ = book.revise("R1", [default_by("Gulf Blenders", 0)])
+  _ = book.revise("R2", [resale(400, 60_000)])
+
+  var other = copy book
+  unnamed = pools_after(edit book, [default_by("Nile Packers", 60_000)])
+  expect unnamed.map(pool => pool.rate) == [38, 20]
+  expect unnamed[standard].deficit == 19_000
+
+  named = pools_after(edit other, [default_by("Nile Packers", 0, sales: ["S5"])])
+  expect named.map(pool => pool.rate) == [54, 20]
+  expect named[standard].deficit == 39_000
+}
+
+const kapkoros_scale = Change.correct_center(CenterCorrection { center: "Kapkoros", factor: 0.9 })
+
+test "a center's correction also multiplies a delivery that was already put right" {
+  var book = Book.declare(sample_season())
+  _ = book.revise("R1", [reweigh("D1", 540)])
+  expect book.revise("R2", [kapkoros_scale]).by_grower()["achieng"] == -1401
+  expect book.current[fine].kg_of("achieng") == 486
+  expect book.current[fine].rate == 60.94
+}
+
+test "a center's correction misses a delivery whose center has a stray space" {
+  var given = sample_season()
+  given.deliveries[0].center = "Kapkoros "
+
+  var book = Book.declare(given)
+  _ = book.revise("R1", [reweigh("D1", 540)])
+  expect book.revise("R2", [kapkoros_scale]).traces[0].pools == ["standard"]
+  expect book.current[fine].rate == 57.44
 }
 
 test "weight that's struck out after a cut costs no more in all than it was declared at" {
@@ -259,6 +294,23 @@ test "a pool that was declared with no leaf pays its final share once the leaf i
     == [fine_as_declared, "38.00 pays 76000, costs 20000, moved 4000, reserve 5000, deficit 0"]
 }
 
+test "the reserve holds no rate above the advance for a pool that declared none, on no leaf" {
+  given = sample_season()
+  var late = Book.declare(Season { ..given, deliveries: given.deliveries[..2] })
+  expect late.current[standard].rate == 20
+
+  found = given.deliveries[2..].map(delivery => Change.add_delivery(delivery))
+  expect pools_after(edit late, found)[standard].rate == 36
+
+  loss = default_by("Gulf Blenders", 77_000)
+  expect figures(pools_after(edit late, [loss])[standard])
+    == "34.50 pays 69001, costs 20000, moved 7999, reserve 8999, deficit 0"
+
+  var on_time = Book.declare(given)
+  expect figures(pools_after(edit on_time, [loss])[standard])
+    == "36.00 pays 72000, costs 20000, moved 5000, reserve 6000, deficit 0"
+}
+
 test "a recovery raises a rate that was declared on no leaf, as far as the retention allows" {
   var book = refiled(27, unpaid: 20_000)
   recovery = book.revise("R2", [default_by("Gulf Blenders", 80_000)])
@@ -294,4 +346,11 @@ test "a refused revision changes nothing, and an accepted one can't be repeated"
   _ = book.revise("R1", [reweigh("D1", 0)])
   expect book.revise("R1", []) fails :repeated(:event, "R1")
   expect book.pay("R1", []) fails :repeated(:event, "R1")
+}
+
+test "a payment under another spelling of a name escapes that grower's debt" {
+  var book = Book.declare(sample_season())
+  _ = book.revise("R1", [default_by("Coast Traders", 10_000)])
+  expect book.pay("P1", [Payment { grower: "Achieng", final_share: 17_400 }])[0].paid == 17_400
+  expect book.accounts.balance_of("achieng") == -9600
 }

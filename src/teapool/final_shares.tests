@@ -203,6 +203,15 @@ test "weight that changes hands takes its share along, and its advance is the ad
   expect payslips[3] == "dalia: 2900 + 2500 = 5400, 0"
 }
 
+test "an old debt takes the advance on a delivery that was missed" {
+  var given = opening_with([("esther", -5000)])
+  given.sales[3].unpaid = 80_000
+
+  var book = Book.declare(given)
+  expect book.revise("R1", [late_delivery("esther", 100, "B3")]).by_grower()["esther"] == 2000
+  expect book.run_shares()[3] == "esther: 0 + 0 = 0, -3000"
+}
+
 fn achieng_struck_out(opening_balance: Int) -> Text {
   var book = Book.declare(opening_with([("achieng", opening_balance)]))
   _ = book.revise("R1", [reweigh("D1", 0)])

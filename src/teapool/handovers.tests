@@ -2,7 +2,7 @@
 import json
 import time
 import ./records { CenterCorrection }
-import ./samples { default_by, figures, fine, handover, sample_season, standard }
+import ./samples { default_by, figures, fine, handover, reweigh, sample_season, standard }
 import ./season { Cost }
 
 // The example season, after its events.
@@ -47,6 +47,19 @@ test "what a defaulter pays a closed season goes into its next handover" {
   _ = book.revise("R3", [default_by("Coast Traders", 30_000)])
   expect book.close("late")
     == handover("late", [("fine", 4000), ("standard", 0)], [("achieng", 9600), ("baraka", 6400)])
+}
+
+test "a handover doesn't hold final shares that weren't paid" {
+  var book = Book.declare(sample_season())
+  _ = book.revise("R1", [reweigh("D1", 0)])
+
+  var unpaid = copy book
+  reserves: List<(Text, Int)> = [("fine", 10_000), ("standard", 9000)]
+  expect unpaid.close("2026")
+    == handover("2026", reserves, [("achieng", -32_400), ("baraka", 32_400)])
+
+  expect book.pay_final_shares("F1").any(slip => slip.grower == "baraka" and slip.paid == 56_792)
+  expect book.close("2026") == handover("2026", reserves, [("achieng", -15_000)])
 }
 
 test "a handover has the pools in their own order, and the growers by name" {

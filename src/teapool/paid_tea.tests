@@ -34,6 +34,18 @@ test "a batch that was declared with too much paid tea may go back to that, and 
   expect pools_after(edit book, [resale(0.01, 1)]) fails :oversold("B3")
 }
 
+test "if two batches are oversold, the first in the season's list is named" {
+  tea = Map.of_pairs<Text, MadeKg>([("B3", 10), ("B1", 10)])
+  lot = Sale { id: "S5", buyer: "Nile Packers", tea, price: 1000 }
+
+  var given = sample_season(), book = Book.declare(given)
+  expect book.revise("R1", [:add_sale(lot)]) fails :oversold("B1")
+
+  given.batches.reverse()
+  book = Book.declare(given)
+  expect book.revise("R1", [:add_sale(lot)]) fails :oversold("B3")
+}
+
 test "a lot with anything unpaid isn't counted, but one that was given away is" {
   var book = Book.declare(sample_season())
   expect pools_after(edit book, [resale(400, 0)]) fails :oversold("B3")

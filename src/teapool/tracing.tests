@@ -1,5 +1,5 @@
 import ./samples { sample_season, sample_with }
-import ./season { Season }
+import ./season { Cost, Season }
 
 fn traced(given: Season) -> Map<Text, Totals> {
   var by_pool = Map<Text, Totals>()
@@ -16,6 +16,21 @@ test "a blend's price and a shared cost are split by made tea" {
 test "an odd shilling goes to the larger remainder" {
   expect traced(sample_with("27000", "27001")).values().map(totals => totals.costs)
     == [10_000, 20_001]
+}
+
+fn fine_and_standard_costs(given: Season) -> (Int, Int) {
+  by_pool = traced(given)
+  (by_pool["fine"].costs, by_pool["standard"].costs)
+}
+
+test "on a tie, a shared cost's odd shilling goes to the pool whose batch is listed first" {
+  var given = Season { ..sample_season(), costs: [Cost { id: "factory", amount: 27_001 }] }
+  given.batches[2].made_kg = 250
+  if each(false, true) { given.pools.reverse() }
+  expect fine_and_standard_costs(given) == (13_501, 13_500)
+
+  given.batches.reverse()
+  expect fine_and_standard_costs(given) == (13_500, 13_501)
 }
 
 test "a grower's leaf is added up in each pool apart" {

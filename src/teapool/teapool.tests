@@ -6,10 +6,10 @@ type Grower = ann | ben | cal
 type Buyer = coast | nile
 type Center = hill | valley
 
-table Run | pool: Str  | made: Int {
-  early   | "fine"     | 3
-  late    | "fine"     | 4
-  coarse  | "standard" | 10
+table BatchName | pool: Str  | made: Int {
+  early         | "fine"     | 3
+  late          | "fine"     | 4
+  coarse        | "standard" | 10
 }
 
 // Neither the day nor the month alone puts these in order.
@@ -29,8 +29,8 @@ type TenThousandths = Int where 0 <= it <= 10_000
 type LotSize = Int where 1 <= it <= 300  // in hundredths, of its first batch
 type Few<T> = List<T> where it.size <= 4
 
-data Leaf { grower: Grower, center: Center, day: Day, run: Run, weight: Hundredths }
-data Lot { buyer: Buyer, first: Run, second: Run, price: Money, size: LotSize = 100 }
+data DeliveryPlan { grower: Grower, center: Center, day: Day, batch: BatchName, weight: Hundredths }
+data Lot { buyer: Buyer, first: BatchName, second: BatchName, price: Money, size: LotSize = 100 }
 data Terms { advance: Cents, reserve: Money, minimum: Money }
 
 data World {
@@ -39,7 +39,7 @@ data World {
   recover: WholePercent,
   fine: Terms,
   standard: Terms,
-  leaf: List<Leaf>,
+  deliveries: List<DeliveryPlan>,
   lots: List<Lot>,
   overhead: Money,
   shares: (Cents?, Cents?),  // each pool's final share, if the cooperative chose it
@@ -53,10 +53,10 @@ type Step =
   | swell(Center, Period, gained: TenThousandths)
   | lighten(delivery: u8, kept: WholePercent)
   | subtract(delivery: u8, Hundredths)
-  | move(delivery: u8, weight: Hundredths?, Grower?, Run?)
-  | deliver(Leaf)
+  | move(delivery: u8, weight: Hundredths?, Grower?, BatchName?)
+  | deliver(DeliveryPlan)
   | sell(Lot)
-  | spend(Money, Run?)
+  | spend(Money, BatchName?)
 
 type Event = revise(Few<Step>) | pay(Few<Due>) | pay_final_shares | bring(Carry)
 
@@ -79,13 +79,13 @@ fn Period.scaled(self, center: Center, factor: Int) -> Change {
   })
 }
 
-fn Leaf.delivery(self, id: Text) -> Delivery {
+fn DeliveryPlan.delivery(self, id: Text) -> Delivery {
   Delivery {
     id,
     grower: @grower.name,
     center: @center.name,
     date: @day.date(),
-    batch: @run.name,
+    batch: @batch.name,
     kg: Weight.units(@weight),
   }
 }
@@ -112,11 +112,11 @@ fn Carry.handover(self, id: Text) -> Handover {
 
 // Every center and buyer has a record, so that most steps can be taken.
 fn World.season(self, opening: Handover? = none) -> Season {
-  leaf = @leaf + Center.all.map(center => Leaf {
+  plans = @deliveries + Center.all.map(center => DeliveryPlan {
     grower: :ann,
     center,
     day: :new_year,
-    run: :early,
+    batch: :early,
     weight: 1050,
   })
 
@@ -128,8 +128,12 @@ fn World.season(self, opening: Handover? = none) -> Season {
       recover_percent: Percentage(@recover),
     },
     pools: [@fine.pool("fine", opening), @standard.pool("standard", opening)],
-    batches: Run.all.map(run => Batch { id: run.name, pool: run.pool, made_kg: Weight(run.made) }),
-    deliveries: List.filled_by(leaf.size, at => leaf[at].delivery("D{at}")),
+    batches: BatchName.all.map(batch => Batch {
+      id: batch.name,
+      pool: batch.pool,
+      made_kg: Weight(batch.made),
+    }),
+    deliveries: List.filled_by(plans.size, at => plans[at].delivery("D{at}")),
     sales: List.filled_by(lots.size, at => lots[at].sale("S{at}")),
     costs: [Cost { id: "overhead", amount: @overhead }],
     brought_forward: opening,
@@ -176,15 +180,15 @@ fn Step.change(self, given: Season, id: Text) -> Change {
       kg = Weight.units(max(delivery.kg.units - weight, 0))
       :correct_delivery(DeliveryCorrection { delivery: delivery.id, kg })
     }
-    :move(at, weight, grower, run) => :correct_delivery(DeliveryCorrection {
+    :move(at, weight, grower, batch) => :correct_delivery(DeliveryCorrection {
       delivery: deliveries[at % deliveries.size].id,
       kg: weight.map(units => Weight.units(units)),
       grower: grower?.name,
-      batch: run?.name,
+      batch: batch?.name,
     })
-    :deliver(leaf) => :add_delivery(leaf.delivery(id))
+    :deliver(plan) => :add_delivery(plan.delivery(id))
     :sell(lot) => :add_sale(lot.sale(id))
-    :spend(amount, run) => :add_cost(Cost { id, amount, pool: run?.pool })
+    :spend(amount, batch) => :add_cost(Cost { id, amount, pool: batch?.pool })
   }
 }
 
@@ -437,7 +441,7 @@ test "weights that keep doubling agree with the model until they're refused" {
     recover: 0,
     fine: terms,
     standard: terms,
-    leaf: [],
+    deliveries: [],
     lots: [],
     overhead: 0,
     shares: (none, none),
@@ -482,11 +486,11 @@ data Gift { delivery: u8, weight: Hundredths, to: Grower }
 
 fn Gift.steps(self, given: Season) -> List<Step> {
   from = given.deliveries[@delivery % given.deliveries.size]
-  run = Run.from_name(from.batch) else panic("each batch is a run")
+  batch = BatchName.from_name(from.batch) else panic("each batch has one of these names")
   weight = @weight % (from.kg.units + 1)
   [
     :subtract(@delivery, weight),
-    :deliver(Leaf { grower: @to, center: :hill, day: :later, run, weight }),
+    :deliver(DeliveryPlan { grower: @to, center: :hill, day: :later, batch, weight }),
   ]
 }
 

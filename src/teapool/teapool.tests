@@ -1,302 +1,9 @@
-// Runs generated seasons and events through the library, beside a plain model of its rules.
-import time
+// Properties of the whole library, tried on the seasons and events that worlds.tests generates.
 import ./model { Model, Outcome, pay_for }
-
-type Grower = ann | ben | cal
-type Buyer = coast | nile
-type Center = hill | valley
-
-table BatchName | pool: Str  | made: Int {
-  early         | "fine"     | 3
-  late          | "fine"     | 4
-  coarse        | "standard" | 10
-}
-
-// Neither the day nor the month alone puts these in order.
-table Day  | year: Int | month: Int | day: Int {
-  eve      | 2025      | 12         | 31
-  new_year | 2026      | 1          | 1
-  morrow   | 2026      | 1          | 2
-  later    | 2026      | 2          | 1
-}
-
-type Money = Int where 0 <= it <= 200_000
-type Signed = Int where -200_000 <= it <= 200_000
-type Hundredths = Int where 0 <= it <= 50_000
-type WholePercent = Int where 0 <= it <= 100
-type Cents = Int where 0 <= it <= 3000
-type TenThousandths = Int where 0 <= it <= 10_000
-type LotSize = Int where 1 <= it <= 300  // in hundredths, of its first batch
-type Few<T> = List<T> where it.size <= 4
-
-data DeliveryPlan { grower: Grower, center: Center, day: Day, batch: BatchName, weight: Hundredths }
-data Lot { buyer: Buyer, first: BatchName, second: BatchName, price: Money, size: LotSize = 100 }
-data Terms { advance: Cents, reserve: Money, minimum: Money }
-
-data World {
-  retain: WholePercent,
-  draw: WholePercent,
-  recover: WholePercent,
-  fine: Terms,
-  standard: Terms,
-  deliveries: List<DeliveryPlan>,
-  lots: List<Lot>,
-  overhead: Money,
-  shares: (Cents?, Cents?),  // each pool's final share, if the cooperative chose it
-}
-
-type Step =
-  | unpaid(Buyer, paid: WholePercent)
-  | unpaid_lots(Buyer, paid: WholePercent, first: u8, others: Few<u8>)
-  | paid_for_lot(Buyer, paid: Money, sale: u8)  // which may be too much, or another buyer's
-  | shrink(Center, Period, lost: TenThousandths)
-  | swell(Center, Period, gained: TenThousandths)
-  | lighten(delivery: u8, kept: WholePercent)
-  | subtract(delivery: u8, Hundredths)
-  | move(delivery: u8, weight: Hundredths?, Grower?, BatchName?)
-  | deliver(DeliveryPlan)
-  | sell(Lot)
-  | spend(Money, BatchName?)
-
-type Event = revise(Few<Step>) | pay(Few<Due>) | pay_final_shares | bring(Carry)
-
-// What a handover holds.
-data Carry { fine: Signed?, standard: Signed?, balances: Few<(Grower, Signed)> }
-
-data Due { grower: Grower, advance: Money, final_share: Money }
-data Period { from: Day? = none, through: Day? = none }
-
-fn Day.date(self) -> time.Date {
-  time.Date.of(@year, @month, @day) else panic("that's a date")
-}
-
-fn Period.scaled(self, center: Center, factor: Int) -> Change {
-  :correct_center(CenterCorrection {
-    center: center.name,
-    factor: Ratio.units(factor),
-    from: @from.map(day => day.date()),
-    through: @through.map(day => day.date()),
-  })
-}
-
-fn DeliveryPlan.delivery(self, id: Text) -> Delivery {
-  Delivery {
-    id,
-    grower: @grower.name,
-    center: @center.name,
-    date: @day.date(),
-    batch: @batch.name,
-    kg: Weight.units(@weight),
-  }
-}
-
-fn Lot.sale(self, id: Text) -> Sale {
-  var tea = Map<Text, MadeKg>()
-  tea[@first.name] = Weight.units(@size)
-  tea[@second.name] = Weight.units(2 * @size)
-  Sale { id, buyer: @buyer.name, tea, price: @price }
-}
-
-fn Terms.pool(self, id: Text, opening: Handover?) -> Pool {
-  reserve = if opening is some(handover) and handover.pools.has(id) { 0 } else { @reserve }
-  Pool { id, advance_rate: PerKg.units(@advance), reserve, minimum_reserve: @minimum }
-}
-
-fn Carry.handover(self, id: Text) -> Handover {
-  var pools = Map<Text, Int>(), balances = Map<Text, Int>()
-  if @standard is some(amount) { pools["standard"] = amount }
-  if @fine is some(amount) { pools["fine"] = amount }
-  for (grower, amount) in @balances { balances[grower.name] = amount }
-  Handover { id, pools, balances }
-}
-
-// Every center and buyer has a record, so that most steps can be taken.
-fn World.season(self, opening: Handover? = none) -> Season {
-  plans = @deliveries + Center.all.map(center => DeliveryPlan {
-    grower: :ann,
-    center,
-    day: :new_year,
-    batch: :early,
-    weight: 1050,
-  })
-
-  lots = @lots + Buyer.all.map(buyer => Lot { buyer, first: :late, second: :coarse, price: 9001 })
-  var given = Season {
-    policy: Policy {
-      retain_percent: Percentage(@retain),
-      draw_percent: Percentage(@draw),
-      recover_percent: Percentage(@recover),
-    },
-    pools: [@fine.pool("fine", opening), @standard.pool("standard", opening)],
-    batches: BatchName.all.map(batch => Batch {
-      id: batch.name,
-      pool: batch.pool,
-      made_kg: Weight(batch.made),
-    }),
-    deliveries: List.filled_by(plans.size, at => plans[at].delivery("D{at}")),
-    sales: List.filled_by(lots.size, at => lots[at].sale("S{at}")),
-    costs: [Cost { id: "overhead", amount: @overhead }],
-    brought_forward: opening,
-  }
-
-  for at, chosen in [@shares.0, @shares.1] {
-    share = chosen else continue
-    given.pools[at].declared_rate = given.pools[at].advance_rate + PerKg.units(share)
-    _ = Book.declare(given) catch :unsettled(_, :unfunded) { given.pools[at].declared_rate = none }
-  }
-
-  given
-}
-
-fn Step.change(self, given: Season, id: Text) -> Change {
-  deliveries = given.deliveries
-  match self {
-    :unpaid(buyer, paid) => {
-      owed = given.sales.filter(sale => sale.buyer == buyer.name).sum(sale => sale.price)
-      :buyer_default(BuyerDefault { buyer: buyer.name, paid: owed * paid / 100 })
-    }
-    :unpaid_lots(buyer, paid, first, others) => {
-      bought = given.sales.filter(sale => sale.buyer == buyer.name)
-      named = (others + [first]).map(at => bought[at % bought.size].id)
-      owed = bought.filter(sale => named.has(sale.id)).sum(sale => sale.price)
-      :buyer_default(BuyerDefault { buyer: buyer.name, paid: owed * paid / 100, sales: named })
-    }
-    :paid_for_lot(buyer, paid, at) => :buyer_default(BuyerDefault {
-      buyer: buyer.name,
-      paid,
-      sales: [given.sales[at % given.sales.size].id],
-    })
-    :shrink(center, period, lost) => period.scaled(center, 10_000 - lost)
-    :swell(center, period, gained) => period.scaled(center, 10_000 + gained)
-    :lighten(at, kept) => {
-      delivery = deliveries[at % deliveries.size]
-      :correct_delivery(DeliveryCorrection {
-        delivery: delivery.id,
-        kg: delivery.kg.mul_div(kept, 100, :down),
-      })
-    }
-    :subtract(at, weight) => {
-      delivery = deliveries[at % deliveries.size]
-      kg = Weight.units(max(delivery.kg.units - weight, 0))
-      :correct_delivery(DeliveryCorrection { delivery: delivery.id, kg })
-    }
-    :move(at, weight, grower, batch) => :correct_delivery(DeliveryCorrection {
-      delivery: deliveries[at % deliveries.size].id,
-      kg: weight.map(units => Weight.units(units)),
-      grower: grower?.name,
-      batch: batch?.name,
-    })
-    :deliver(plan) => :add_delivery(plan.delivery(id))
-    :sell(lot) => :add_sale(lot.sale(id))
-    :spend(amount, batch) => :add_cost(Cost { id, amount, pool: batch?.pool })
-  }
-}
-
-// A book and a model that are given the same events.
-type Trial { book: Book, plain: Model }
-
-fn Trial.new(world: World, opening: Handover? = none) -> Trial {
-  given = world.season(opening)
-  Trial { book: Book.declare(given), plain: Model(given) }
-}
-
-fn Trial.next_id(self) -> Text { "E{@book.event_ids.size}" }
-
-// Returns none if the revision is refused, which has to be by both.
-fn Trial.revise(edit self, steps: [Step]) -> Revision? {
-  id = @next_id()
-  changes = List.filled_by(steps.size, at => steps[at].change(@plain.now, "{id}.{at}"))
-  earlier = copy @plain
-  if not @plain.revise(changes) {
-    expect @book.revise(id, changes) fails _
-    return none
-  }
-
-  revision = @book.revise(id, changes)
-  @expect_adjustments(revision, earlier)
-
-  reached = revision.traces.flat_map(trace => trace.pools)
-  expect revision.pools.all(pool => reached.has(pool.after.pool.id) or pool.after == pool.before)
-  revision
-}
-
-fn Trial.pay(edit self, dues: [Due]) {
-  payments = dues.map(due => Payment {
-    grower: due.grower.name,
-    advance: due.advance,
-    final_share: due.final_share,
-  })
-
-  if @plain.made.is_empty() {
-    expect @book.pay(@next_id(), payments) == payments.map(payment => @plain.pay(payment))
-  } else {
-    expect @book.pay(@next_id(), payments) fails :closed
-  }
-}
-
-fn Trial.pay_final_shares(edit self) {
-  id = @next_id()
-  if not @plain.made.is_empty() {
-    expect @book.pay_final_shares(id) fails :closed
-  } else if @plain.has_paid_shares() {
-    expect @book.pay_final_shares(id) fails :shares_paid
-  } else {
-    growers = Grower.all.map(grower => grower.name)
-    expect @book.pay_final_shares(id) == @plain.pay_final_shares(growers)
-  }
-}
-
-fn Trial.close(edit self, id: Text) -> Handover {
-  handover = @book.close(id)
-  expect handover == @plain.close(id, Grower.all.map(grower => grower.name))
-  @expect_agreement()
-  handover
-}
-
-fn Trial.bring_forward(edit self, handover: Handover) {
-  earlier = copy @plain
-  @plain.bring_forward(handover)
-  revision = @book.bring_forward(handover)
-  @expect_adjustments(revision, earlier)
-  expect revision.pools.all(
-    pool => pool.is_affected() == (handover.for_pool(pool.after.pool.id) != 0)
-  )
-}
-
-fn Trial.run(edit self, events: [Event]) {
-  for event in events {
-    match event {
-      :revise(steps) => _ = @revise(steps)
-      :pay(dues) => @pay(dues)
-      :pay_final_shares => @pay_final_shares()
-      :bring(carry) => @bring_forward(carry.handover(@next_id()))
-    }
-
-    @expect_agreement()
-  }
-}
-
-fn Trial.expect_adjustments(self, revision: Revision, earlier: Model) {
-  expect Grower.all.map(grower => revision.by_grower().get(grower.name) else 0)
-    == Grower.all.map(grower => @plain.payout_to(grower.name) - earlier.payout_to(grower.name))
-}
-
-fn Trial.expect_agreement(self) {
-  expect @book.records.deliveries.values() == @plain.now.deliveries
-  expect @book.records.sales.values() == @plain.now.sales
-  expect @book.records.costs.values() == @plain.now.costs
-  for at, pool in @plain.now.pools {
-    (found, expected) = (@book.current[at], @plain.outcome(pool))
-    expect found.totals.income == expected.tally.income
-    expect found.totals.costs == expected.tally.costs
-    expect found.rate.units == expected.rate
-    expect Grower.all.map(grower => found.payout_to(grower.name))
-      == Grower.all.map(grower => expected.payout_to(grower.name))
-    expect (found.closing_reserve(), found.deficit) == (expected.reserve, expected.deficit)
-  }
-
-  expect Grower.all.map(grower => @book.accounts.balance_of(grower.name))
-    == Grower.all.map(grower => @plain.balance_of(grower.name))
+import ./trials { Trial }
+import ./worlds {
+  Buyer, Carry, Center, Cents, Due, Event, Few, Gift, Grower, Lot, Money, Month, Period, Round,
+  Step, TenThousandths, Terms, WholePercent, World,
 }
 
 test "every event agrees with the model, before and after each close" (
@@ -312,15 +19,6 @@ test "every event agrees with the model, before and after each close" (
     _ = trial.close(trial.next_id())
     trial.run(later)
   }
-}
-
-// What may come before the run of final shares, or after it.
-data Month { steps: Few<Step>, carry: Carry?, advances: Few<(Grower, Money)> }
-
-fn Month.events(self) -> List<Event> {
-  var events: List<Event> = [:revise(@steps)]
-  if @carry is some(carry) { events.push(:bring(carry)) }
-  events + [:pay(@advances.map(((grower, advance)) => Due { grower, advance, final_share: 0 }))]
 }
 
 test "whenever the final shares are paid, a grower gets just their payout in all" (
@@ -345,10 +43,6 @@ test "whenever the final shares are paid, a grower gets just their payout in all
   }
 }
 
-fn Trial.paid_besides_advances(self, grower: Str) -> Int {
-  @plain.payslips.filter(slip => slip.grower == grower).sum(slip => slip.paid - slip.advance)
-}
-
 test "advances before the run change nothing else that a grower gets, unless they've had more" (
   world: World,
   opening: Carry?,
@@ -368,22 +62,6 @@ test "advances before the run change nothing else that a grower gets, unless the
       == max(without.paid_besides_advances(grower), before_run.paid_besides_advances(grower))
   }
 }
-
-// What a season's own sales leave in a pool, after its own costs and its payouts.
-fn Trial.surplus(self, at: Int) -> Int {
-  own = Model(Season { ..@plain.now, brought_forward: none }).outcomes()[at].tally
-  own.income - own.costs - @book.current[at].payouts
-}
-
-// What a season's revisions gave a grower, less what its payslips settled.
-fn Trial.unsettled(self, grower: Str) -> Int {
-  @book.current.sum(now => now.payout_to(grower))
-    - @book.declared.sum(first => first.payout_to(grower))
-    - @plain.payslips.filter(slip => slip.grower == grower).sum(slip => slip.adjustment)
-}
-
-// Late news for each of three seasons, and a payment run in the last.
-data Round { first: Few<Step>, second: Few<Step>, third: Few<Step>, dues: Few<Due> }
 
 test "no shilling is lost or counted twice over three seasons, however often they're closed" (
   worlds: (World, World, World),
@@ -451,11 +129,6 @@ test "weights that keep doubling agree with the model until they're refused" {
   expect trial.book.current[0].kg_of("ann") > 1_000_000_000_000
 }
 
-fn Trial.would_accept(self, step: Step) -> Bool {
-  var plain = Model(@plain.now)
-  plain.revise([step.change(@plain.now, "unused")])
-}
-
 fn earned_by_removed(before: Outcome, after: Outcome, grower: Str) -> Int {
   before.payout_to(grower) - pay_for(after.weight_of(grower), before.rate)
 }
@@ -479,19 +152,6 @@ test "whatever came before, nobody loses more than their removed weight earned" 
     it_earned = [0, 1].sum(at => earned_by_removed(before[at], after[at], grower.name))
     expect (revision.by_grower().get(grower.name) else 0) >= -it_earned
   }
-}
-
-// Part of a delivery, which goes to some grower in the same batch.
-data Gift { delivery: u8, weight: Hundredths, to: Grower }
-
-fn Gift.steps(self, given: Season) -> List<Step> {
-  from = given.deliveries[@delivery % given.deliveries.size]
-  batch = BatchName.from_name(from.batch) else panic("each batch has one of these names")
-  weight = @weight % (from.kg.units + 1)
-  [
-    :subtract(@delivery, weight),
-    :deliver(DeliveryPlan { grower: @to, center: :hill, day: :later, batch, weight }),
-  ]
 }
 
 test "weight that goes to another grower costs just what it earned, and moves no rate" (

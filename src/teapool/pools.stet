@@ -1,4 +1,5 @@
-// Settles one quality pool: its rate, its growers' payouts, its reserve and any deficit.
+// Settles one quality pool: its rate, its growers' payouts, its reserve and any deficit. The
+// policy that sets the rate is in reserve_policy.stet.
 import ./amounts { Kg, Percent, Rate, Shillings, SignedShillings, max_amount, percent_of }
 import ./rates {
   PoolWeight, best_rate, bill, bill_within, can_pay, earned, earnings, per_shilling, value_of,
@@ -7,7 +8,7 @@ import ./rates {
 import ./season { Policy, Pool }
 import ./weighing { Leaf, weight_in }
 
-part less_leaf, whose_leaf
+part reserve_policy, reserve_rules, reserve_lemmas, less_leaf, whose_leaf
 
 // All that the records and the handovers say about one pool.
 pub data Totals {
@@ -113,18 +114,6 @@ pub fn Settlement.advance_to(self, grower: Str) -> Int {
   Int(earnings(@kg_of(grower), @pool.advance_rate))
 }
 
-// Whether a pool pays the rate that the cooperative chose. If it chose none, that's the highest
-// rate that leaves the policy's retention, or else the advance.
-pub spec fn has_due_rate(first: Settlement, policy: Policy) -> Bool {
-  if first.pool.declared_rate is some(given) { return first.rate == given }
-  if first.totals.weight() == 0 { return first.rate == first.pool.advance_rate }
-
-  (totals, rate) = (first.totals, first.rate.units)
-  retained = max(totals.net(), 0) * policy.retain_percent.units / 10_000
-  (first.rate == first.pool.advance_rate or totals.left_at(rate) >= retained)
-    and totals.left_at(rate + 1) < retained
-}
-
 // The season's first settlement: at the rate that was declared, or else the best that the policy
 // allows.
 pub fn declare(pool: Pool, policy: Policy, take totals: Totals) -> Settlement {
@@ -146,92 +135,6 @@ pub fn declare(pool: Pool, policy: Policy, take totals: Totals) -> Settlement {
   }
 
   settle(pool, totals, rate)
-}
-
-// Whether a pool stands where the reserve policy lets revisions take it from its declaration.
-pub spec fn keeps_policy(now: Settlement, declared: Settlement, policy: Policy) -> Bool {
-  (totals, rate) = (now.totals, now.rate.units)
-
-  // Apart from the odd shillings, only the guarantee draws more than the policy allows.
-  is_draw_allowed = now.rate == declared.pool.advance_rate
-    or is_within_limit(totals.left_at(rate), declared, policy)
-
-  // Growers lose no more than they must: one more cent on a cut rate would draw too much.
-  is_cut_too_deep = now.rate < declared.rate
-    and totals.weight() > 0
-    and is_within_limit(totals.left_at(rate + 1), declared, policy)
-
-  // The reserve never pays for a rate above the declared one, again apart from the odd shillings.
-  is_rise_allowed = now.rate <= declared.rate or allows_rise(totals, rate, declared, policy)
-
-  now.pool == declared.pool and is_draw_allowed and not is_cut_too_deep and is_rise_allowed
-}
-
-// The same limit on the figures that are shown. Unless it's for the guarantee, a pool passes it by
-// less than a shilling for each grower who has leaf, counting any deficit.
-pub proof fn only_rounding_passes_limit(now: Settlement, declared: Settlement, policy: Policy) {
-  require keeps_policy(now, declared, policy), now.rate > now.pool.advance_rate
-  claim is_within_limit(
-    now.reserve_movement - now.deficit + now.totals.most_odd_shillings(),
-    declared,
-    policy,
-  )
-}
-
-// Whatever came between, a pool whose money and weight are back as declared pays its declared rate.
-pub proof fn same_sums_restore_rate(now: Settlement, declared: Settlement, policy: Policy) {
-  require keeps_policy(now, declared, policy), has_due_rate(declared, policy)
-  require now.totals.has_same_sums(declared.totals), now.totals.weight() > 0
-  claim now.rate == declared.rate
-}
-
-// What a declaration moved to the reserve before its odd shillings. If they counted, whose leaf it
-// was then would shift the draw limit, and so the later rates.
-fn declared_movement(declared: Settlement) -> Int {
-  claim result == max(declared.totals.left_at(declared.rate.units), -declared.pool.reserve)
-
-  left = declared.totals.net() - Int(value_of(declared.totals.weight(), declared.rate))
-  max(left, -declared.pool.reserve)
-}
-
-// What a declaration gave the reserve to keep. If the pool had no leaf, the growers' share went
-// there too, but only to wait for their deliveries.
-spec fn set_aside(declared: Settlement, policy: Policy) -> Int {
-  claim -declared.pool.reserve <= result <= declared_movement(declared)
-
-  net = declared.totals.net()
-  if net <= 0 or declared.totals.weight() > 0 {
-    declared_movement(declared)
-  } else {
-    net * policy.retain_percent.units / 10_000
-  }
-}
-
-// Whether a season's reserve movement is within the draw limit of what was set aside.
-spec fn is_within_limit(movement: Int, declared: Settlement, policy: Policy) -> Bool {
-  kept = set_aside(declared, policy)
-  spare = max(declared.pool.reserve + kept - declared.pool.minimum_reserve, 0)
-  (kept - movement) * 10_000 <= spare * policy.draw_percent.units
-}
-
-// Whether a rate leaves the reserve both what was declared and what the policy retains. To pass a
-// rate that the cooperative chose, the pool also needs more money or less leaf than it had then. If
-// it had no leaf, its gain has to pay for the whole rise.
-spec fn allows_rise(totals: Totals, rate: Int, declared: Settlement, policy: Policy) -> Bool {
-  (movement, net) = (totals.left_at(rate), totals.net())
-  (gain, rise) = (net - declared.totals.net(), rate - declared.rate.units)
-  is_better_off = gain > 0 or totals.weight() < declared.totals.weight()
-  is_paid_for = declared.totals.weight() > 0 or totals.weight() * rise <= gain * per_shilling
-  respects_choice = rise <= 0 or (is_better_off and is_paid_for)
-
-  movement >= set_aside(declared, policy)
-    and (declared.pool.declared_rate is none or respects_choice)
-    and (movement + 1) * 10_000 > max(net, 0) * policy.retain_percent.units
-}
-
-// Whether a pool that has leaf pays as much of a rise as the policy allows.
-pub spec fn pays_full_rise(now: Settlement, declared: Settlement, policy: Policy) -> Bool {
-  not (now.totals.weight() > 0 and allows_rise(now.totals, now.rate.units + 1, declared, policy))
 }
 
 // Settles a pool again, on corrected totals. It starts from the declaration and not from the last
@@ -257,52 +160,6 @@ pub fn reassign(before: Settlement, totals: Totals) -> Settlement {
 
   settle(before.pool, totals, before.rate)
 }
-
-pub fn revised_rate(declared: Settlement, policy: Policy, totals: Totals) -> Rate {
-  spec left = totals.left_at(result.units)
-  spec left_at_next_cent = totals.left_at(result.units + 1)
-
-  claim result >= declared.pool.advance_rate
-  claim if result > declared.pool.advance_rate {
-    left >= -declared.pool.reserve and is_within_limit(left, declared, policy)
-  }
-
-  claim if result > declared.rate { allows_rise(totals, result.units, declared, policy) }
-  claim if result < declared.rate and totals.weight() > 0 {
-    not is_within_limit(left_at_next_cent, declared, policy)
-  }
-
-  claim if totals.weight() > 0 { not allows_rise(totals, result.units + 1, declared, policy) }
-
-  (weight, net) = (totals.weight(), totals.net())
-  kept = declared_movement(declared) - share_awaiting_leaf(declared.totals, policy)
-  prove kept == set_aside(declared, policy)
-  spare = max(declared.pool.reserve + kept - declared.pool.minimum_reserve, 0)
-  allowance = percent_of(spare, policy.draw_percent)
-
-  var unaided = best_rate(weight, net - max(kept, retention(policy, net)))
-  if declared.pool.declared_rate is not none and unaided > declared.rate {
-    gain = net - declared.totals.net()
-    if declared.totals.weight() == 0 {
-      // The share that waited pays for a rate that the cooperative chose. Only a gain raises it.
-      unaided = declared.rate + min(unaided - declared.rate, best_rate(weight, gain))
-    } else if gain <= 0 and weight >= declared.totals.weight() {
-      // On very little leaf a few more cents cost nothing, so it could rise with no gain.
-      unaided = declared.rate
-    }
-  }
-
-  with_reserve = best_rate(weight, net - kept + allowance)
-  max(declared.pool.advance_rate, max(unaided, min(with_reserve, declared.rate)))
-}
-
-// A pool that's declared with no leaf has nobody to pay, so its reserve holds the growers' share.
-fn share_awaiting_leaf(totals: Totals, policy: Policy) -> Int {
-  if totals.weight() > 0 { return 0 }
-  max(totals.net(), 0) - retention(policy, totals.net())
-}
-
-fn retention(policy: Policy, net: Int) -> Int { percent_of(max(net, 0), policy.retain_percent) }
 
 // Pays the rate. The reserve takes what's left over, or makes up as much as it can of what's short.
 fn settle(pool: Pool, take totals: Totals, rate: Rate) -> Settlement {

@@ -421,7 +421,7 @@ fn reopen(declared: Settlement, before: Settlement, policy: Policy, totals: Tota
 
   after = {
     if totals.has_same_sums(before.totals) {
-      pools.reassign(before, totals)
+      pools.keep_rate(before, totals)
     } else {
       pools.revise(declared, policy, totals)
     }

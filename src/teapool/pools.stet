@@ -127,8 +127,7 @@ pub fn declare(pool: Pool, policy: Policy, take totals: Totals) -> Settlement {
       and (old totals).left_at(given.units) < -pool.reserve)
 
   (weight, net) = (totals.weight(), totals.net())
-  rate =
-    pool.declared_rate else max(pool.advance_rate, best_rate(weight, net - retention(policy, net)))
+  rate = first_rate(pool, policy, weight, net)
   if rate < pool.advance_rate { fail PoolProblem.below_advance }
   if rate > pool.advance_rate and not can_pay(weight, rate, net + pool.reserve) {
     fail PoolProblem.unfunded
@@ -155,7 +154,7 @@ pub fn revise(declared: Settlement, policy: Policy, totals: Totals) -> Settlemen
 
 // Pays the same rate when leaf has only changed hands, or the reserve's top-up has changed. Working
 // the rate out again would drop a chosen one to the advance, in a pool that still has no leaf.
-pub fn reassign(before: Settlement, totals: Totals) -> Settlement {
+pub fn keep_rate(before: Settlement, totals: Totals) -> Settlement {
   proved require totals.has_same_sums(before.totals)
 
   settle(before.pool, totals, before.rate)

@@ -1,4 +1,5 @@
-// Carries each grower's adjustments into their next payments.
+// Carries each grower's adjustments into their next payments. A typed payment is one whose amounts
+// the cooperative gives, as opposed to one that the run of final shares works out.
 import ./amounts { Percent, Shillings, percent_of }
 import ./adjustments { Adjustment, total_for }
 import ./season { GrowerName, Handover }
@@ -22,7 +23,7 @@ pub spec fn Payslip.makes(self, payment: Payment) -> Bool {
 }
 
 // Whether it also adds all of any credit, or holds back as much of a debt as it may and no more.
-pub spec fn Payslip.settles(self, payment: Payment, recover_percent: Percent) -> Bool {
+pub spec fn Payslip.follows_policy(self, payment: Payment, recover_percent: Percent) -> Bool {
   most_held = @final_share * recover_percent.units / 10_000
   @makes(payment)
     and -@adjustment <= most_held
@@ -33,13 +34,16 @@ pub type Accounts {
   // A balance is positive if the cooperative owes the grower, and negative if the grower owes it.
   pub readonly balances: Map<Text, Int>,
   // The sum of the adjustments on each grower's typed payments.
-  pub readonly settled: Map<Text, Int>,
+  pub readonly typed_adjustments: Map<Text, Int>,
 }
 
-internal fn Accounts.new() -> Accounts { Accounts { balances: Map(), settled: Map() } }
+internal fn Accounts.new() -> Accounts { Accounts { balances: Map(), typed_adjustments: Map() } }
 
 pub fn Accounts.balance_of(self, grower: Str) -> Int { @balances.get(grower) else 0 }
-internal fn Accounts.settled_with(self, grower: Str) -> Int { @settled.get(grower) else 0 }
+
+internal fn Accounts.typed_adjustments_of(self, grower: Str) -> Int {
+  @typed_adjustments.get(grower) else 0
+}
 
 // Each balance that isn't 0, in order of name.
 pub fn Accounts.carried(self) -> Map<Text, Int> {
@@ -50,7 +54,7 @@ pub fn Accounts.carried(self) -> Map<Text, Int> {
   Map.of(growers.sorted(), grower => (grower, @balance_of(grower)))
 }
 
-pub spec fn settled_for(payslips: [Payslip], grower: Str) -> Int {
+pub spec fn adjustments_on(payslips: [Payslip], grower: Str) -> Int {
   payslips.sum(slip => if slip.grower == grower { slip.adjustment } else { 0 })
 }
 
@@ -58,7 +62,7 @@ pub spec fn settled_for(payslips: [Payslip], grower: Str) -> Int {
 pub spec fn carry_from(payslips: [Payslip], opening: Accounts) -> Bool {
   every at, slip in payslips {
     slip.adjustment + slip.carried
-      == opening.balance_of(slip.grower) - settled_for(payslips[..at], slip.grower)
+      == opening.balance_of(slip.grower) - adjustments_on(payslips[..at], slip.grower)
   }
 }
 
@@ -109,33 +113,34 @@ fn Accounts.charge_all(edit self, amounts: Map<Text, Int>) {
   for grower, amount in amounts { @balances.get_or_insert(grower, 0) -= amount }
 }
 
-internal fn Accounts.pay_all(
+internal fn Accounts.pay_typed(
   edit self,
   payments: [Payment],
   recover_percent: Percent,
 ) -> List<Payslip> {
   // What leaves a balance is on a payslip, and no advance is cut.
   claim every grower: Text {
-    @balance_of(grower) + settled_for(result, grower) == (old self).balance_of(grower)
+    @balance_of(grower) + adjustments_on(result, grower) == (old self).balance_of(grower)
   }
 
   claim every grower: Text {
-    @settled_with(grower) == (old self).settled_with(grower) + settled_for(result, grower)
+    @typed_adjustments_of(grower)
+      == (old self).typed_adjustments_of(grower) + adjustments_on(result, grower)
   }
 
   claim result.size == payments.size
   claim every at, slip in result {
-    slip.paid >= payments[at].advance and slip.settles(payments[at], recover_percent)
+    slip.paid >= payments[at].advance and slip.follows_policy(payments[at], recover_percent)
   }
 
   claim carry_from(result, old self)
 
   var payslips = List<Payslip>()
-  for payment in payments { payslips.push(@pay(payment, recover_percent)) }
+  for payment in payments { payslips.push(@pay_one_typed(payment, recover_percent)) }
   payslips
 }
 
-fn Accounts.pay(edit self, payment: Payment, recover_percent: Percent) -> Payslip {
+fn Accounts.pay_one_typed(edit self, payment: Payment, recover_percent: Percent) -> Payslip {
   spec owed = (old self).balance_of(payment.grower)
 
   // A credit is paid at once. No more is held back than the debt, or than the policy allows.
@@ -143,8 +148,11 @@ fn Accounts.pay(edit self, payment: Payment, recover_percent: Percent) -> Paysli
   claim -result.adjustment * 10_000 <= payment.final_share * recover_percent.units
 
   adjustment = adjustment_for(@balance_of(payment.grower), payment, recover_percent)
-  if adjustment != 0 { @settled.get_or_insert(payment.grower, 0) += adjustment }
-  @settle(payment, adjustment)
+  if adjustment != 0 {
+    @typed_adjustments.get_or_insert(payment.grower, 0) += adjustment
+  }
+
+  @issue_payslip(payment, adjustment)
 }
 
 // Pays each grower what they'd get if no payment had been made yet, less what earlier payments
@@ -170,9 +178,9 @@ internal fn Accounts.pay_shares(
       @balance_of(later.grower) == (old self).balance_of(later.grower)
     }
 
-    added = @settled_with(share.grower)
+    added = @typed_adjustments_of(share.grower)
     if_first = adjustment_for(@balance_of(share.grower) + added, share, recover_percent)
-    payslips.push(@settle(share, max(if_first - added, -share.final_share)))
+    payslips.push(@issue_payslip(share, max(if_first - added, -share.final_share)))
   }
 
   payslips
@@ -180,7 +188,7 @@ internal fn Accounts.pay_shares(
 
 // Whether a payslip pays the rest of what a first payment would have, and carries what's left.
 pub spec fn Payslip.pays_rest(self, before: Accounts, recover_percent: Percent) -> Bool {
-  (balance, added) = (before.balance_of(@grower), before.settled_with(@grower))
+  (balance, added) = (before.balance_of(@grower), before.typed_adjustments_of(@grower))
   most_held = @final_share * recover_percent.units / 10_000
   @adjustment + @carried == balance
     and @final_share + @adjustment
@@ -193,7 +201,7 @@ fn adjustment_for(balance: Int, payment: Payment, recover_percent: Percent) -> I
 }
 
 // Moves the adjustment from the grower's balance to their payslip.
-fn Accounts.settle(edit self, payment: Payment, adjustment: Int) -> Payslip {
+fn Accounts.issue_payslip(edit self, payment: Payment, adjustment: Int) -> Payslip {
   Payment { grower, advance, final_share } = payment
   carried = @balance_of(grower) - adjustment
   @balances[grower] = carried

@@ -2,7 +2,7 @@
 fn paying(ann_balance: Int, payments: [Payment]) -> List<(Int, Int)> {
   var accounts = Accounts.new()
   accounts.balances["ann"] = ann_balance
-  accounts.pay_all(payments, 25).map(slip => (slip.paid, slip.carried))
+  accounts.pay_typed(payments, 25).map(slip => (slip.paid, slip.carried))
 }
 
 const monthly = Payment { grower: "ann", advance: 1000 }

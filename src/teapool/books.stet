@@ -1,5 +1,5 @@
 // One season's book: its declaration, its revisions, and what they leave each grower owed or owing.
-import ./accounts { Accounts, Payment, Payslip, carry_from, settled_for }
+import ./accounts { Accounts, Payment, Payslip, carry_from, adjustments_on }
 import ./adjustments { Adjustment, payout, removed_earnings, total_for }
 import ./amounts { max_amount }
 import ./brought_in { Brought, names_only, opening_amount }
@@ -67,7 +67,7 @@ pub type Book {
   // Until final shares are paid, the book knows just what payments have added for each grower.
   claim if not @is_closed and not @has_paid_shares {
     every grower: Text {
-      @accounts.balance_of(grower) + @accounts.settled_with(grower)
+      @accounts.balance_of(grower) + @accounts.typed_adjustments_of(grower)
         == posted_to(grower, @brought, @declared, @current)
     }
   }
@@ -469,7 +469,7 @@ pub fn Book.pay(edit self, id: Str, payments: [Payment]) -> List<Payslip> fails 
   }
 
   claim if succeeds {
-    every at, slip in result { slip.settles(payments[at], @policy.recover_percent) }
+    every at, slip in result { slip.follows_policy(payments[at], @policy.recover_percent) }
   }
 
   claim if succeeds {
@@ -480,7 +480,7 @@ pub fn Book.pay(edit self, id: Str, payments: [Payment]) -> List<Payslip> fails 
   claim if fails { identical(self, old self) }
   claim if succeeds {
     every grower: Text {
-      @accounts.balance_of(grower) + settled_for(result, grower)
+      @accounts.balance_of(grower) + adjustments_on(result, grower)
         == (old @accounts).balance_of(grower)
     }
   }
@@ -490,5 +490,5 @@ pub fn Book.pay(edit self, id: Str, payments: [Payment]) -> List<Payslip> fails 
 
   @event_ids.add(id)
   if payments.any(payment => payment.final_share > 0) { @has_paid_shares = true }
-  @accounts.pay_all(payments, @policy.recover_percent)
+  @accounts.pay_typed(payments, @policy.recover_percent)
 }

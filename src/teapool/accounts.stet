@@ -1,5 +1,5 @@
 // Carries each grower's adjustments into their next payments. A typed payment is one whose amounts
-// the cooperative gives, as opposed to one that the run of final shares works out.
+// the cooperative gives, and the other way to pay is the run in final_shares.stet.
 import ./amounts { Percent, Shillings, percent_of }
 import ./adjustments { Adjustment, total_for }
 import ./season { GrowerName, Handover }
@@ -82,35 +82,13 @@ internal fn Accounts.bring_in(edit self, handover: Handover) {
   @credit_all(handover.balances)
 }
 
-// Takes out of each balance the change in that grower's final share since it was declared.
-internal fn Accounts.deduct_share_changes(
-  edit self,
-  declared: Map<Text, Int>,
-  current: Map<Text, Int>,
-) {
-  claim every grower: Text {
-    (old self).balance_of(grower) - @balance_of(grower)
-      == (current.get(grower) else 0) - (declared.get(grower) else 0)
-  }
-
-  @credit_all(declared)
-  @charge_all(current)
-}
-
-fn Accounts.credit_all(edit self, amounts: Map<Text, Int>) {
+// A negative amount is a charge.
+internal fn Accounts.credit_all(edit self, amounts: Map<Text, Int>) {
   claim every grower: Text {
     @balance_of(grower) == (old self).balance_of(grower) + (amounts.get(grower) else 0)
   }
 
   for grower, amount in amounts { @balances.get_or_insert(grower, 0) += amount }
-}
-
-fn Accounts.charge_all(edit self, amounts: Map<Text, Int>) {
-  claim every grower: Text {
-    @balance_of(grower) == (old self).balance_of(grower) - (amounts.get(grower) else 0)
-  }
-
-  for grower, amount in amounts { @balances.get_or_insert(grower, 0) -= amount }
 }
 
 internal fn Accounts.pay_typed(
@@ -155,53 +133,13 @@ fn Accounts.pay_one_typed(edit self, payment: Payment, recover_percent: Percent)
   @issue_payslip(payment, adjustment)
 }
 
-// Pays each grower what they'd get if no payment had been made yet, less what earlier payments
-// added. That comes off in full, since the policy only limits how fast a debt is recovered.
-internal fn Accounts.pay_shares(
-  edit self,
-  shares: [Payment],
-  recover_percent: Percent,
-) -> List<Payslip> {
-  proved require shares.all_distinct(share => share.grower)
-  claim result.size == shares.size
-  claim every at, slip in result { slip.makes(shares[at]) }
-  claim every slip in result { slip.pays_rest(old self, recover_percent) }
-  claim every slip in result { slip.carried == @balance_of(slip.grower) }
-  claim every grower: Text {
-    shares.any(share => share.grower == grower)
-      or @balance_of(grower) == (old self).balance_of(grower)
-  }
-
-  var payslips = List<Payslip>()
-  for at, share in shares {
-    invariant every later in shares[at..] {
-      @balance_of(later.grower) == (old self).balance_of(later.grower)
-    }
-
-    added = @typed_adjustments_of(share.grower)
-    if_first = adjustment_for(@balance_of(share.grower) + added, share, recover_percent)
-    payslips.push(@issue_payslip(share, max(if_first - added, -share.final_share)))
-  }
-
-  payslips
-}
-
-// Whether a payslip pays the rest of what a first payment would have, and carries what's left.
-pub spec fn Payslip.pays_rest(self, before: Accounts, recover_percent: Percent) -> Bool {
-  (balance, added) = (before.balance_of(@grower), before.typed_adjustments_of(@grower))
-  most_held = @final_share * recover_percent.units / 10_000
-  @adjustment + @carried == balance
-    and @final_share + @adjustment
-      == max(@final_share + max(balance + added, -most_held) - added, 0)
-}
-
 // All of a credit, or as much of a debt as may be held back from this payment.
-fn adjustment_for(balance: Int, payment: Payment, recover_percent: Percent) -> Int {
+internal fn adjustment_for(balance: Int, payment: Payment, recover_percent: Percent) -> Int {
   max(balance, -percent_of(payment.final_share, recover_percent))
 }
 
 // Moves the adjustment from the grower's balance to their payslip.
-fn Accounts.issue_payslip(edit self, payment: Payment, adjustment: Int) -> Payslip {
+internal fn Accounts.issue_payslip(edit self, payment: Payment, adjustment: Int) -> Payslip {
   Payment { grower, advance, final_share } = payment
   carried = @balance_of(grower) - adjustment
   @balances[grower] = carried

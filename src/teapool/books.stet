@@ -1,7 +1,7 @@
 // One season's book: its declaration, its revisions, and what they leave each grower owed or owing.
-import ./accounts { Accounts, Payment, Payslip, carry_from, adjustments_on }
+import ./accounts { Accounts, Payment, Payslip, adjustment_for, adjustments_on, carry_from }
 import ./adjustments { Adjustment, payout, removed_earnings, total_for }
-import ./amounts { max_amount }
+import ./amounts { Percent, max_amount }
 import ./brought_in { Brought, names_only, opening_amount }
 import ./paid_tea { PaidTea, is_oversold, paid_from }
 import ./pools { Settlement, Totals, has_due_rate, is_no_heavier, keeps_policy, pays_full_rise }

@@ -4,7 +4,7 @@ import ./adjustments { Adjustment, payout, removed_earnings, total_for }
 import ./amounts { Percent, max_amount }
 import ./brought_in { Brought, names_only, opening_amount }
 import ./paid_tea { PaidTea, is_oversold, paid_from }
-import ./pools { Settlement, Totals, has_due_rate, is_no_heavier, keeps_policy, pays_full_rise }
+import ./pools { Settlement, Totals, has_due_rate, is_no_worse_off, keeps_policy, pays_full_rise }
 import ./rates { earned, per_shilling }
 import ./records { Change, Records, are_no_heavier, keeps_ids, weight_toward }
 import ./refusals { Refusal }
@@ -119,10 +119,10 @@ pub type PoolRevision {
   claim if @after.totals.has_same_sums(@before.totals) { @after.rate == @before.rate }
   // Only less money or more leaf cuts the rate. Otherwise weight that's taken from a grower costs
   // them no more than it earned, whoever it goes to.
-  claim if is_no_heavier(@before, @after) and @after.totals.weight() > 0 {
+  claim if is_no_worse_off(@before, @after) and @after.totals.weight() > 0 {
     @after.rate >= @before.rate
   }
-  claim if is_no_heavier(@before, @after) {
+  claim if is_no_worse_off(@before, @after) {
     every grower: Text {
       -total_for(@adjustments, grower) <= removed_earnings(@before, @after, grower)
     }
@@ -136,16 +136,18 @@ pub spec fn PoolRevision.has_same_money(self) -> Bool {
 
 // Each grower's adjustment, added up over the pools.
 pub fn Revision.by_grower(self) -> Map<Text, Int> {
-  claim every grower: Text { (result.get(grower) else 0) == gain(@pools, grower) }
+  claim every grower: Text { (result.get(grower) else 0) == payout_change(@pools, grower) }
 
   var amounts = Map<Text, Int>()
   for done, pool in @pools {
-    invariant every grower: Text { (amounts.get(grower) else 0) == gain(@pools[..done], grower) }
+    invariant every grower: Text {
+      (amounts.get(grower) else 0) == payout_change(@pools[..done], grower)
+    }
 
     for at, entry in pool.adjustments {
       invariant every grower: Text {
         (amounts.get(grower) else 0)
-          == gain(@pools[..done], grower) + total_for(pool.adjustments[..at], grower)
+          == payout_change(@pools[..done], grower) + total_for(pool.adjustments[..at], grower)
       }
 
       amounts.get_or_insert(entry.grower, 0) += entry.amount
@@ -298,7 +300,7 @@ pub fn Book.revise(edit self, id: Str, changes: [Change]) -> Revision fails Refu
   }
 
   // Nor does any that leaves each pool no less money and no more leaf, whoever gets the weight.
-  claim if succeeds and result.pools.all(pool => is_no_heavier(pool.before, pool.after)) {
+  claim if succeeds and result.pools.all(pool => is_no_worse_off(pool.before, pool.after)) {
     every grower: Text {
       (old @accounts).balance_of(grower) - @accounts.balance_of(grower)
         <= result.pools.sum(pool => removed_earnings(pool.before, pool.after, grower))
@@ -322,7 +324,7 @@ pub fn Book.revise(edit self, id: Str, changes: [Change]) -> Revision fails Refu
   prove if is_removal { changes.all(change => change.is_about_leaf()) }
   prove every at, pool in revised { pool.before.pool.id == corrected.pools.values()[at].id }
   prove every pool in revised {
-    if is_removal { is_no_heavier(pool.before, pool.after) }
+    if is_removal { is_no_worse_off(pool.before, pool.after) }
   } by {
     tracing.lighter_records_give_less_leaf(
       pool.after.totals.leaf, corrected, pool.before.totals.leaf, @records, pool.before.pool.id,
@@ -365,9 +367,9 @@ fn apply_all(edit corrected: Records, changes: [Change]) -> List<Trace> {
 }
 
 proof fn limits_add_up(revised: [PoolRevision]) {
-  claim if every pool in revised { is_no_heavier(pool.before, pool.after) } {
+  claim if every pool in revised { is_no_worse_off(pool.before, pool.after) } {
     every grower: Text {
-      -gain(revised, grower)
+      -payout_change(revised, grower)
         <= revised.sum(pool => removed_earnings(pool.before, pool.after, grower))
     }
   }
@@ -435,13 +437,13 @@ fn reopen(declared: Settlement, before: Settlement, policy: Policy, totals: Tota
 
 fn post_all(edit ledger: Accounts, revised: [PoolRevision]) {
   claim every grower: Text {
-    ledger.balance_of(grower) - (old ledger).balance_of(grower) == gain(revised, grower)
+    ledger.balance_of(grower) - (old ledger).balance_of(grower) == payout_change(revised, grower)
   }
 
   for pool in revised { ledger.post(pool.adjustments) }
 }
 
-spec fn gain(revised: [PoolRevision], grower: Str) -> Int {
+spec fn payout_change(revised: [PoolRevision], grower: Str) -> Int {
   claim result
     == season_payout(revised.map(pool => pool.after), grower)
       - season_payout(revised.map(pool => pool.before), grower)

@@ -3,7 +3,7 @@
 part of pools
 
 // The pool has as much money as before, and no more leaf in all, though some growers may have more.
-pub spec fn is_no_heavier(before: Settlement, after: Settlement) -> Bool {
+pub spec fn is_no_worse_off(before: Settlement, after: Settlement) -> Bool {
   after.totals.net() >= before.totals.net() and after.totals.weight() <= before.totals.weight()
 }
 
@@ -16,9 +16,11 @@ pub proof fn less_leaf_keeps_rate(
 ) {
   require keeps_policy(before, declared, policy), keeps_policy(after, declared, policy)
   require after.rate == before.rate or pays_full_rise(after, declared, policy)
-  claim if is_no_heavier(before, after) and after.totals.weight() > 0 { after.rate >= before.rate }
+  claim if is_no_worse_off(before, after) and after.totals.weight() > 0 {
+    after.rate >= before.rate
+  }
 
-  if is_no_heavier(before, after) and after.rate < before.rate {
+  if is_no_worse_off(before, after) and after.rate < before.rate {
     // One more cent would cost no more than the old rate did, so the policy would allow it.
     prove earned(after.totals.weight(), after.rate.units + 1)
       <= earned(before.totals.weight(), before.rate.units)

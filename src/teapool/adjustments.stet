@@ -18,6 +18,10 @@ pub spec fn payout(settlement: Settlement, grower: Str) -> Int {
   earned(settlement.kg_of(grower).units, settlement.rate.units)
 }
 
+pub spec fn season_payout(settlements: [Settlement], grower: Str) -> Int {
+  settlements.sum(settlement => payout(settlement, grower))
+}
+
 // The shillings that a grower's removed weight had added to their payout.
 pub spec fn removed_earnings(before: Settlement, after: Settlement, grower: Str) -> Int {
   payout(before, grower) - earned(after.kg_of(grower).units, before.rate.units)

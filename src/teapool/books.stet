@@ -1,6 +1,6 @@
 // One season's book: its declaration, its revisions, and what they leave each grower owed or owing.
 import ./accounts { Accounts, Payment, Payslip, adjustment_for, adjustments_on, carry_from }
-import ./adjustments { Adjustment, payout, removed_earnings, total_for }
+import ./adjustments { payout, removed_earnings, season_payout }
 import ./amounts { Percent, max_amount }
 import ./brought_in { Brought, names_only, opening_amount }
 import ./paid_tea { PaidTea, is_oversold, paid_from }
@@ -8,6 +8,7 @@ import ./pools { Settlement, Totals, has_due_rate, is_no_worse_off, keeps_policy
 import ./rates { earned, per_shilling }
 import ./records { Change, Records, are_no_heavier, keeps_ids, weight_toward }
 import ./refusals { Refusal }
+import ./revisions { PoolRevision, Revision, Trace, limits_add_up, payout_change, reopen }
 import ./season { Delivery, Handover, Policy, Pool, Season }
 import ./tracing { costs_by_pool, income_by_pool, is_leaf_of, totals_by_pool }
 import ./weighing
@@ -90,72 +91,6 @@ pub type Book {
     @is_closed == old @is_closed and identical(@handed_over, old @handed_over)
   }
   claim every method except [bring_forward] { identical(@brought, old @brought) }
-
-pub data Revision {
-  traces: List<Trace>,        // one for each change
-  pools: List<PoolRevision>,  // one for each pool, affected or not
-}
-
-pub data Trace { change: Change, pools: List<Text> }
-
-pub type PoolRevision {
-  pub readonly before: Settlement,
-  pub readonly after: Settlement,
-  pub readonly adjustments: List<Adjustment>,
-}
-  // A pool whose totals stand keeps its rate and its reserve.
-  claim if @after.totals == @before.totals { identical(@after, @before) }
-  // Its adjustments come to just the change in each grower's payout.
-  claim every grower: Text {
-    total_for(@adjustments, grower) == payout(@after, grower) - payout(@before, grower)
-  }
-  // What's shown as the charge for removed weight is just what that weight earned.
-  claim every each in @adjustments {
-    if @after.kg_of(each.grower) <= @before.kg_of(each.grower) {
-      -each.for_weight == removed_earnings(@before, @after, each.grower)
-    }
-  }
-  // The same money and the same total weight keep the same rate, whoever has the leaf.
-  claim if @after.totals.has_same_sums(@before.totals) { @after.rate == @before.rate }
-  // Only less money or more leaf cuts the rate. Otherwise weight that's taken from a grower costs
-  // them no more than it earned, whoever it goes to.
-  claim if is_no_worse_off(@before, @after) and @after.totals.weight() > 0 {
-    @after.rate >= @before.rate
-  }
-  claim if is_no_worse_off(@before, @after) {
-    every grower: Text {
-      -total_for(@adjustments, grower) <= removed_earnings(@before, @after, grower)
-    }
-  }
-
-pub fn PoolRevision.is_affected(self) -> Bool { @after.totals != @before.totals }
-
-pub spec fn PoolRevision.has_same_money(self) -> Bool {
-  @after.totals.income == @before.totals.income and @after.totals.costs == @before.totals.costs
-}
-
-// Each grower's adjustment, added up over the pools.
-pub fn Revision.by_grower(self) -> Map<Text, Int> {
-  claim every grower: Text { (result.get(grower) else 0) == payout_change(@pools, grower) }
-
-  var amounts = Map<Text, Int>()
-  for done, pool in @pools {
-    invariant every grower: Text {
-      (amounts.get(grower) else 0) == payout_change(@pools[..done], grower)
-    }
-
-    for at, entry in pool.adjustments {
-      invariant every grower: Text {
-        (amounts.get(grower) else 0)
-          == payout_change(@pools[..done], grower) + total_for(pool.adjustments[..at], grower)
-      }
-
-      amounts.get_or_insert(entry.grower, 0) += entry.amount
-    }
-  }
-
-  amounts
-}
 
 pub fn Book.declare(given: Season) -> Book fails Refusal {
   claim if succeeds { result.records.are_those_of(given) }
@@ -266,10 +201,6 @@ fn totals_with(brought: Brought, own: Records) -> List<Totals> {
   brought.count_in(own.pools.values(), totals_by_pool(own))
 }
 
-pub spec fn season_payout(settlements: [Settlement], grower: Str) -> Int {
-  settlements.sum(settlement => payout(settlement, grower))
-}
-
 // Makes the changes in order, settles the pools that they affect, and posts the adjustments to the
 // growers' accounts. `id` has to be new, so that a revision that's sent twice isn't made twice.
 pub fn Book.revise(edit self, id: Str, changes: [Change]) -> Revision fails Refusal {
@@ -366,15 +297,6 @@ fn apply_all(edit corrected: Records, changes: [Change]) -> List<Trace> {
   traces
 }
 
-proof fn limits_add_up(revised: [PoolRevision]) {
-  claim if every pool in revised { is_no_worse_off(pool.before, pool.after) } {
-    every grower: Text {
-      -payout_change(revised, grower)
-        <= revised.sum(pool => removed_earnings(pool.before, pool.after, grower))
-    }
-  }
-}
-
 fn Book.reopen_all(self, all_totals: [Totals]) -> List<PoolRevision> fails Refusal {
   require all_totals.size == @current.size
   claim if succeeds { identical(result.map(pool => pool.before), @current) }
@@ -407,48 +329,12 @@ fn Book.reopen_all(self, all_totals: [Totals]) -> List<PoolRevision> fails Refus
   revised
 }
 
-fn reopen(declared: Settlement, before: Settlement, policy: Policy, totals: Totals) -> PoolRevision
-    fails Refusal {
-  proved require keeps_policy(before, declared, policy)
-  claim if succeeds and not totals.has_same_sums(before.totals) {
-    result.after.rate == pools.revised_rate(declared, policy, totals)
-  }
-
-  if totals == before.totals {
-    // Equal maps may list their growers in another order.
-    proof weighing.less_leaf_weighs_less(totals.leaf, before.totals.leaf)
-    proof weighing.less_leaf_weighs_less(before.totals.leaf, totals.leaf)
-    return PoolRevision { before, after: before, adjustments: [] }
-  }
-
-  after = {
-    if totals.has_same_sums(before.totals) {
-      pools.keep_rate(before, totals)
-    } else {
-      pools.revise(declared, policy, totals)
-    }
-  } catch problem {
-    fail :unsettled(before.pool.id, problem)
-  }
-
-  proof pools.less_leaf_keeps_rate(declared, policy, before, after)
-  PoolRevision { before, after, adjustments: adjustments.between(before, after) }
-}
-
 fn post_all(edit ledger: Accounts, revised: [PoolRevision]) {
   claim every grower: Text {
     ledger.balance_of(grower) - (old ledger).balance_of(grower) == payout_change(revised, grower)
   }
 
   for pool in revised { ledger.post(pool.adjustments) }
-}
-
-spec fn payout_change(revised: [PoolRevision], grower: Str) -> Int {
-  claim result
-    == season_payout(revised.map(pool => pool.after), grower)
-      - season_payout(revised.map(pool => pool.before), grower)
-
-  revised.sum(pool => payout(pool.after, grower) - payout(pool.before, grower))
 }
 
 // This keeps a grower's balance in range, however many pools they're in.

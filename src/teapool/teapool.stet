@@ -13,6 +13,7 @@ import ./brought_in
 import ./pools
 import ./records
 import ./refusals
+import ./revisions
 import ./season
 
 pub type Book = books.Book
@@ -54,9 +55,9 @@ pub type Payment = accounts.Payment
 pub type Records = records.Records
 pub type Settlement = pools.Settlement
 pub type Totals = pools.Totals
-pub type Revision = books.Revision
-pub type Trace = books.Trace
-pub type PoolRevision = books.PoolRevision
+pub type Revision = revisions.Revision
+pub type Trace = revisions.Trace
+pub type PoolRevision = revisions.PoolRevision
 pub type Adjustment = adjustments.Adjustment
 pub type Accounts = accounts.Accounts
 pub type Payslip = accounts.Payslip

@@ -1,7 +1,8 @@
 // Gives a book and the plain model the same events, and expects them to agree.
 import ./accounts { Payment }
-import ./books { Book, Revision }
+import ./books { Book }
 import ./model { Model }
+import ./revisions { Revision }
 import ./season { Handover, Season }
 import ./worlds { Due, Event, Grower, Step, World }
 

@@ -175,11 +175,6 @@ spec fn Book.is_in_run(self, grower: Str) -> Bool {
     or season_share(@declared, grower) != 0
 }
 
-// All that revisions and handovers have put in a grower's balance. No payment changes this.
-spec fn posted_to(grower: Str, brought: Brought, declared: [Settlement], now: [Settlement]) -> Int {
-  brought.for_grower(grower) + season_payout(now, grower) - season_payout(declared, grower)
-}
-
 // What payments have taken out of a grower's balance, in a book that's still open.
 spec fn Book.paid_early(self, grower: Str) -> Int {
   posted_to(grower, @brought, @declared, @current) - @accounts.balance_of(grower)

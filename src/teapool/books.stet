@@ -1,7 +1,7 @@
 // One season's book: its declaration, its revisions, and what they leave each grower owed or owing.
 import ./accounts { Accounts, Payment, Payslip, adjustment_for, adjustments_on, carry_from }
 import ./adjustments { payout, removed_earnings, season_payout }
-import ./amounts { Percent, max_amount }
+import ./amounts { Percent, Shillings, max_amount }
 import ./brought_in { Brought, names_only, opening_amount }
 import ./paid_tea { PaidTea, is_oversold, paid_from }
 import ./pools { Settlement, Totals, has_due_rate, is_no_worse_off, keeps_policy, pays_full_rise }
@@ -13,8 +13,8 @@ import ./season { Delivery, Handover, Policy, Pool, Season }
 import ./tracing { costs_by_pool, income_by_pool, is_leaf_of, totals_by_pool }
 import ./weighing
 
-// A book's calls
-part declaring, revising, typed_payments, final_shares, handovers
+// A book's calls, and the steps that they share
+part declaring, revising, typed_payments, final_shares, handovers, reopening
 
 // Proofs of what follows from its claims
 part guarantee, late_leaf
@@ -110,11 +110,12 @@ fn totals_with(brought: Brought, own: Records) -> List<Totals> {
   brought.count_in(own.pools.values(), totals_by_pool(own))
 }
 
-// This keeps a grower's balance in range, however many pools they're in.
-fn check_size(settlements: [Settlement]) fails Refusal {
-  var payouts = 0
-  for settlement in settlements {
-    payouts += settlement.payouts
-    if payouts > max_amount { fail :too_large(:pool, settlement.pool.id) }
+// Refuses the pool that takes the season's payouts past the limit. That keeps a grower's balance in
+// range, however many pools they're in.
+fn check_payouts(by_pool: [(Text, Shillings)]) fails Refusal {
+  var total = 0
+  for (pool, payouts) in by_pool {
+    total += payouts
+    if total > max_amount { fail :too_large(:pool, pool) }
   }
 }

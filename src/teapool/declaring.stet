@@ -48,7 +48,7 @@ pub fn Book.declare(given: Season) -> Book fails Refusal {
     opens_with(first, given.pools[at], opening_amount(given.brought_forward, first.pool.id))
   }
 
-  check_size(declared)
+  check_payouts(declared.map(first => (first.pool.id, first.payouts)))
   declared_tea = paid_tea.by_batch(records)
   var book = Book {
     policy: given.policy,

@@ -109,8 +109,6 @@ pub fn Book.bring_forward(edit self, handover: Handover) -> Revision fails Refus
   var brought = copy @brought
   brought.add(handover, @records.pools)
   revised = @reopen_all(@current_totals_with(brought))
-  current = revised.map(pool => pool.after)
-  check_size(current)
 
   prove every pool in revised { pool.after.totals.weight() == pool.before.totals.weight() } by {
     weighing.less_leaf_weighs_less(pool.after.totals.leaf, pool.before.totals.leaf)
@@ -119,8 +117,8 @@ pub fn Book.bring_forward(edit self, handover: Handover) -> Revision fails Refus
 
   // Nothing is refused from here on.
   @accounts.bring_in(handover)
-  post_all(edit @accounts, revised)
-  (@brought, @current) = (brought, current)
+  post_all(revised, edit @current, edit @accounts)
+  @brought = brought
   @event_ids.add(handover.id)
   Revision { traces: [], pools: revised }
 }

@@ -43,8 +43,6 @@ pub fn Book.revise(edit self, id: Str, changes: [Change]) -> Revision fails Refu
   var corrected = copy @records
   traces = apply_all(edit corrected, changes)
   revised = @reopen_all(totals_with(@brought, corrected))
-  current = revised.map(pool => pool.after)
-  check_size(current)
   paid_tea.check(corrected, @declared_tea)
 
   spec is_removal = changes.all(change => change.only_removes_weight(@records.deliveries))
@@ -66,8 +64,8 @@ pub fn Book.revise(edit self, id: Str, changes: [Change]) -> Revision fails Refu
   proof limits_add_up(revised)
 
   // Nothing is refused from here on.
-  post_all(edit @accounts, revised)
-  (@records, @current) = (corrected, current)
+  post_all(revised, edit @current, edit @accounts)
+  @records = corrected
   @event_ids.add(id)
   Revision { traces, pools: revised }
 }
@@ -95,44 +93,4 @@ fn apply_all(edit corrected: Records, changes: [Change]) -> List<Trace> {
   }
 
   traces
-}
-
-fn Book.reopen_all(self, all_totals: [Totals]) -> List<PoolRevision> fails Refusal {
-  require all_totals.size == @current.size
-  claim if succeeds { identical(result.map(pool => pool.before), @current) }
-  claim if succeeds {
-    result.map(pool => pool.after).sum(each => each.totals.income)
-        == all_totals.sum(totals => totals.income)
-      and result.map(pool => pool.after).sum(each => each.totals.own_costs())
-        == all_totals.sum(totals => totals.own_costs())
-  }
-
-  claim if succeeds {
-    every at, pool in result { keeps_policy(pool.after, @declared[at], @policy) }
-  }
-
-  claim if succeeds {
-    every at, pool in result { pool.after.totals == all_totals[at] }
-  }
-
-  claim if succeeds {
-    every at, pool in result {
-      pool.after.stands_as(pool.before) or pays_full_rise(pool.after, @declared[at], @policy)
-    }
-  }
-
-  var revised = List<PoolRevision>()
-  for at, totals in all_totals {
-    revised.push(reopen(@declared[at], @current[at], @policy, totals))
-  }
-
-  revised
-}
-
-fn post_all(edit ledger: Accounts, revised: [PoolRevision]) {
-  claim every grower: Text {
-    ledger.balance_of(grower) - (old ledger).balance_of(grower) == payout_change(revised, grower)
-  }
-
-  for pool in revised { ledger.post(pool.adjustments) }
 }

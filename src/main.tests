@@ -191,6 +191,11 @@ test "a handover that would lose a balance isn't read" with scenarios {
     expect run_command("bad")
       == refused(`bad: "brought_forward.balances": can't have a blank grower`)
 
+    write_file("bad", next_season(handover_json.replace("baraka", "baraka ")))
+    expect run_command("bad") == refused(
+      `bad: "brought_forward.balances": can't have a name that begins or ends with white space`
+    )
+
     write_file("bad", next_season(`{"id":"2026","pools":{}}`))
     expect run_command("bad") == refused(`bad: "brought_forward.balances": is needed`)
   })

@@ -2,7 +2,7 @@
 // the cooperative gives, and the other way to pay is the run in final_shares.stet.
 import ./amounts { Percent, Shillings, percent_of }
 import ./adjustments { Adjustment, total_for }
-import ./season { GrowerName, Handover }
+import ./season { Balances, GrowerName, Handover }
 
 // What a grower is about to be paid, before this season's adjustments.
 pub data Payment { grower: GrowerName, advance: Shillings = 0, final_share: Shillings = 0 }
@@ -46,12 +46,17 @@ internal fn Accounts.typed_adjustments_of(self, grower: Str) -> Int {
 }
 
 // Each balance that isn't 0, in order of name.
-pub fn Accounts.carried(self) -> Map<Text, Int> {
+pub fn Accounts.carried(self) -> Balances {
   claim every grower: Text { (result.get(grower) else 0) == @balance_of(grower) }
   claim every _, balance in result { balance != 0 }
 
-  growers = @balances.keys().filter(grower => @balance_of(grower) != 0)
-  Map.of(growers.sorted(), grower => (grower, @balance_of(grower)))
+  var names = @balances.keys()
+  names.retain(name => @balance_of(name) != 0)
+
+  // With these as its keys, the result is known to be Balances without another pass over it.
+  var growers = names.map(name => GrowerName.of(name) else panic("names are checked on input"))
+  growers.sort()
+  Map.of(growers, grower => (grower, @balance_of(grower)))
 }
 
 pub spec fn adjustments_on(payslips: [Payslip], grower: Str) -> Int {

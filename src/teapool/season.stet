@@ -6,14 +6,25 @@ import ./amounts { Kg, Percent, Rate, Shillings }
 pub type Id = Text where not it.is_blank(), "can't be blank"
 
 // There's no list of growers, so a stray space would make a new one who looks just like the old.
-pub type GrowerName = Id where not is_padded(it), "can't begin or end with white space"
+pub type GrowerName = Id where is_grower_name(it), "can't begin or end with white space"
 
-// White space is whatever makes a name blank, which includes the zero-width characters.
-fn is_padded(name: Str) -> Bool {
-  var before_last = name
-  _ = before_last.next_back() else return false
-  name.first_chars(1).is_blank() or name[before_last.size..].is_blank()
+// The whole rule for a grower's name: it has a first and a last character, and neither is white
+// space. White space is whatever makes a text blank, which includes the zero-width characters.
+fn is_grower_name(name: Str) -> Bool {
+  not name.first_chars(1).is_blank() and not last_char(name).is_blank()
 }
+
+// Str has `first_chars`, but nothing for its other end. `next_back` shortens a Str by one
+// character, however many bytes that takes, so the size that's left is where the last character
+// starts.
+fn last_char(text: Str) -> Str {
+  var before_last = text
+  _ = before_last.next_back()
+  text[before_last.size..]
+}
+
+expect last_char("tea 茶") == "茶"
+expect last_char("") == ""
 
 pub data Season is Json {
   policy: Policy,
@@ -30,7 +41,7 @@ pub data Pool {
   id: Id,
   advance_rate: Rate,              // guaranteed, whatever the tea sells for
   reserve: Shillings = 0,          // its balance before this season's payout
-  minimum_reserve: Shillings = 0,  // which a revision passes only to pay the advance
+  minimum_reserve: Shillings = 0,  // passed only for the advance or the odd shillings
   declared_rate: Rate? = none,     // with the advance. If it's none, the policy sets it.
 }
 
@@ -72,10 +83,11 @@ pub data Handover is Json {
   balances: Balances,
 }
 
-// No payment could ever settle a balance under a name that a payment can't have.
+// Each key is a grower's name, or no payment could settle its balance. The first clause only gives
+// a blank name its own message.
 pub type Balances = Map<Text, Int>
   where it.all((grower, _) => not grower.is_blank()), "can't have a blank grower",
-    it.all((grower, _) => not is_padded(grower)),
+    it.all((grower, _) => is_grower_name(grower)),
     "can't have a name that begins or ends with white space"
 
 pub fn Handover.for_pool(self, pool: Str) -> Int { @pools.get(pool) else 0 }

@@ -99,6 +99,7 @@ fn growers_in_run(declared: Shares, shares: Shares, ledger: Accounts) -> List<Te
         or (declared.get(grower) else 0) != 0)
   }
 
+  claim every at in 1..result.size { result[at - 1] < result[at] }
   claim result.all_distinct(grower => grower)
 
   struck_out = declared.filter((grower, share) => share != 0 and not shares.has(grower))

@@ -110,6 +110,11 @@ pub fn Book.bring_forward(edit self, handover: Handover) -> Revision fails Refus
   brought.add(handover, @records.pools)
   revised = @reopen_all(@current_totals_with(brought))
 
+  prove every at, pool in revised { pool.after.pool.id == @records.pools.values()[at].id }
+  prove every pool in revised {
+    is_leaf_of(pool.after.totals.leaf, pool.after.pool.id, @records)
+  }
+
   prove every pool in revised { pool.after.totals.weight() == pool.before.totals.weight() } by {
     weighing.less_leaf_weighs_less(pool.after.totals.leaf, pool.before.totals.leaf)
     weighing.less_leaf_weighs_less(pool.before.totals.leaf, pool.after.totals.leaf)
@@ -128,6 +133,12 @@ fn Book.current_totals_with(self, brought: Brought) -> List<Totals> {
   claim if succeeds {
     result.sum(totals => totals.income) == @current.sum(each => each.totals.income)
       and result.sum(totals => totals.own_costs()) == @current.sum(each => each.totals.own_costs())
+  }
+
+  claim if succeeds {
+    every at, totals in result {
+      is_leaf_of(totals.leaf, @records.pools.values()[at].id, @records)
+    }
   }
 
   brought.count_in(@records.pools.values(), @current.map(now => now.totals))

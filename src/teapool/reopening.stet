@@ -14,6 +14,13 @@ fn Book.reopen_all(self, all_totals: [Totals]) -> List<PoolRevision> fails Refus
   }
 
   claim if succeeds {
+    result.map(pool => pool.after).map(each => each.totals.income)
+        == all_totals.map(totals => totals.income)
+      and result.map(pool => pool.after).map(each => each.totals.own_costs())
+        == all_totals.map(totals => totals.own_costs())
+  }
+
+  claim if succeeds {
     every at, pool in result { keeps_policy(pool.after, @declared[at], @policy) }
   }
 

@@ -37,57 +37,51 @@ None.
     twice, or return to the book that made it.
 
 ## Other rules that a user would notice
-- Advances are taken to have been paid in full, at the pool's one rate, on the recorded weight. So
-  removed weight gives back its advance too, and added weight gets one.
+
+### Declaring
 - A `declared_rate` is refused if it's below the advance, or if it's above it and the pool's income
   and whole reserve can't pay it on the total weight.
-- What a `declared_rate` leaves over is the reserve's, and under the draw limit, unless the pool had
-  no leaf at all.
-- Each pool has its own reserve, so one can show a deficit while another has money.
-- The guarantee outranks the reserve policy. A pool that can't pay its advance empties its reserve
-  before it shows a deficit.
-- Nothing is recovered from a monthly advance, so a grower who gets no final share keeps owing.
-- A grower has one balance, in which a debt cancels a credit. So the advance on a missed delivery
-  isn't one that rule 6 protects.
-- Removed weight "earned" the whole shillings that it added to the payout, at the rate before the
-  correction.
-- A default gives the total paid for its lots, so a later one with more records a recovery. A loss
-  falls on the lots by what each had been paid, and a recovery by what each was owed.
-- A default that names no lots covers all that its buyer has bought by then, resales included.
-- No change lowers or removes a cost.
-- A resale is a new sale. A lot with a price of 0 has nothing unpaid, so it counts as paid tea. If
-  several batches pass the limit on that, the refusal names the first in the season's list.
-- A center's correction multiplies the weights as they then stand, includes both of its dates, and
-  rounds each delivery to the nearest 10 grams. One that matches no delivery is refused.
-- Removing weight doesn't change a pool's income, so that money goes back into the pool, and usually
-  raises the rate on all remaining leaf, the corrected grower's included.
-- A grower's changes within one pool and one revision are netted. Leaf that moves to another grower
-  or pool counts as added there.
-- A pool has one rate. If leaf from another pool cuts it, that falls on everyone there, the leaf's
-  first grower included, and isn't a charge for the weight.
 - A pool with no leaf keeps its income in its reserve. A revision that empties it, or changes its
   money, shows its rate as the advance.
-- If a pool is declared with no leaf, only `retain_percent` of that income counts as the reserve's.
-  The rest pays leaf that's recorded later, at the `declared_rate` or else the policy's.
-- When a sum is split, odd shillings go to the largest remainders, and on a tie to the earlier part.
-- Ids are compared exactly. Only a grower's name is refused for white space at its ends. That means
-  any character that would leave a name blank, such as a no-break or a zero-width space.
-- An amount or a weight above 100 trillion is refused, and so is a total above that of a pool's
-  income, costs or made tea, of a grower's leaf in a pool, or of the season's payouts with their
-  odd shillings.
-- That limit also covers, in either direction, each amount in a handover that's brought in, and the
-  sum of all that a book has been brought for one pool or grower, the opening handover included.
-  Payments and closes don't reset that sum. A cost that's brought counts toward the pool's costs.
-- A handover has to give its `id`, `pools` and `balances`. One that's brought in is shown as it was
-  given, in its own order and with any zeros.
-- A pool that `brought_forward` names can't give a `reserve`, even if its amount is 0. A pool that
-  it doesn't name keeps its own.
-- A later negative amount never takes back the opening reserve. It's a cost, under the draw limit.
-- What a handover adds to a reserve isn't a movement, but spending it on a deficit is.
-- A closed book passes on what it's brought, in its next handover.
-- A close isn't refused for its size, even if no book could take its handover.
-- A final share leaves out the advance, so the advance on weight that was removed or added stays in
-  the balance. The run of final shares holds it back or adds it, as an adjustment.
+
+### Revising
+- A later default with a higher total records a recovery. A loss falls on its lots by what each had
+  been paid, and a recovery by what each was owed.
+- A resale is a new sale. A lot with a price of 0 has nothing unpaid, so it counts as paid tea. If
+  several batches pass the limit on that, the refusal names the first in the season's list.
+- A center's correction includes both of its dates, and rounds each delivery to the nearest 10
+  grams. One that matches no delivery is refused.
+- What removed weight "earned" goes by the rate before the correction. That money goes back into the
+  pool, and usually raises the rate on all remaining leaf, the corrected grower's included.
+- A grower's changes within one pool and one revision are netted. Leaf that moves to another grower
+  or pool counts as added there. If it cuts that pool's rate, the cut falls on everyone there, the
+  leaf's first grower included, and isn't a charge for the weight.
+
+### Paying
+- Advances are taken to have been paid in full, at the pool's one rate, on the recorded weight. So
+  removed weight gives back its advance too, and added weight gets one. That's no part of a final
+  share, so the run of final shares holds it back or adds it as an adjustment.
 - In that run, a grower with no leaf gets a payslip if their balance isn't 0, either before or after
   the change in their share is taken out of it.
 - That run counts as made even if it pays nothing.
+
+### Handovers
+- A handover that's brought in is shown as it was given, in its own order and with any zeros.
+- A pool that `brought_forward` names can't give a `reserve`, even if its amount is 0. A pool that
+  it doesn't name keeps its own.
+- A later negative amount never takes back the opening reserve. It's a cost, under the draw limit.
+- Spending what a handover added to a reserve on a deficit counts as a movement.
+- A closed book passes on what it's brought, in its next handover.
+
+### Ids and numbers
+- Ids are compared exactly. Only a grower's name is refused for white space at its ends. That means
+  any character that would leave a name blank, such as a no-break or a zero-width space.
+- When a sum is split, odd shillings go to the largest remainders, and on a tie to the earlier part.
+  For a shared cost, that's the pool whose batch is listed first.
+- An amount or a weight above 100 trillion is refused, and so is a total above that of a pool's
+  income, costs or made tea, of a grower's leaf in a pool, or of the season's payouts with their
+  odd shillings. A cost that a handover brings counts toward the pool's costs.
+- That limit also covers, in either direction, each amount in a handover that's brought in, and the
+  sum of all that a book has been brought for one pool or grower, the opening handover included.
+  Payments and closes don't reset that sum. A close isn't refused for its size, even if no book
+  could take its handover.
